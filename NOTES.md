@@ -1,0 +1,25 @@
+# Notes
+
+## Open questions about the spec
+- **Early boarding can spoil the zero of windows, middles, aisles.** The spec promises both, but an
+  early boarder in an aisle seat is seated before the window passenger. Early boarding wins, and
+  those disturbances are counted. The zero holds when nobody boards early.
+- **That zero needs at most three seats between an aisle and a wall,** since two middles would
+  share a group. So a cabin with a seat that is more than two seats from an aisle is refused, and
+  the center of a block of five counts as a window.
+- **What is one disturbance?** One seated passenger getting up for one arriving party. Someone who
+  lets a couple in counts once, and someone who gets up for two strangers in turn counts twice.
+- **Which group does a party get when its seats are in several?** The earliest.
+- **Which rule is best?** The one with the fewest expected disturbances, and then the fewest
+  expected blockages. The spec gives no rate of exchange between the two.
+
+## Rules that must always hold
+1. A traveling party is never split between groups.
+2. A passenger who needs early boarding always keeps it, whatever the rule.
+3. Nobody is disturbed by a passenger across the aisle.
+4. Boarding windows, then middles, then aisles disturbs nobody when everyone travels alone and
+   nobody boards early.
+5. The odds and the averages are exact: they are what trying every possible line would give.
+6. No other rule disturbs fewer people on average than the one that is called best.
+
+## Other rules
