@@ -23,3 +23,6 @@
 6. No other rule disturbs fewer people on average than the one that is called best.
 
 ## Other rules
+- A seat that is on both the aisle and the wall is a window.
+- A passenger between two aisles uses the nearer one, or the left one if both are as near, wherever
+  the rest of the party sits.

@@ -1,0 +1,113 @@
+// The cabin's geometry: where each seat is, and who sits in whose way.
+
+// A boarding pass has room for three digits and a letter.
+pub type Row = Int where 1 <= it <= 999
+pub type Letter = u8 where it is 'A'..='Z'
+
+type Count = Int where 0 <= it <= 26
+
+// The seats of one row that have no aisle between them. Blocks and aisles are numbered from the
+// left, starting at 0, so block n lies between aisles n - 1 and n.
+pub data Block { number: Size, size: Count, wall: Wall } where size <= wall.most_seats
+
+// Where a block touches the side of the cabin. Nobody may be more than two seats from an aisle, or
+// there would be two middles in one passenger's way, and no order of the three positions could
+// keep them apart.
+pub table Wall | most_seats: Int {
+  left         | 3
+  right        | 3
+  neither      | 6
+}
+
+// `place` counts from the left of the block, starting at 0.
+pub data Seat { row: Row, letter: Letter, block: Block, place: Count } where place < block.size
+
+pub type Position = window | middle | aisle
+
+pub fn Seat.name(self) -> Text { "{@row}{Char(@letter)}" }
+
+// Passengers use the nearer aisle, or the left one if both are as near.
+fn Seat.is_entered_from_left(self) -> Bool {
+  match @block.wall {
+    :left => false
+    :right => true
+    :neither => 2 * @place < @block.size
+  }
+}
+
+// Returns the number of the aisle that leads to this seat.
+pub fn Seat.aisle(self) -> Int {
+  if @is_entered_from_left() { @block.number - 1 } else { @block.number }
+}
+
+// Returns how many seats lie between this one and its aisle.
+fn Seat.depth(self) -> Int {
+  claim 0 <= result <= 2
+
+  if @is_entered_from_left() { @place } else { @block.size - 1 - @place }
+}
+
+// A seat that is behind a middle counts as a window even in a center block, so that it boards
+// first.
+pub fn Seat.position(self) -> Position {
+  is_by_wall = @block.wall is not :neither and @depth() == @block.size - 1
+  if is_by_wall or @depth() == 2 { :window } else if @depth() == 1 { :middle } else { :aisle }
+}
+
+// Returns true if someone in this seat has to get up to let a passenger reach `target`.
+pub fn Seat.is_in_way_of(self, target: Seat) -> Bool {
+  // Nobody is in the way of a seat in another row, or across an aisle.
+  claim if result { @row == target.row and @block.number == target.block.number }
+
+  // Beside a wall, those in the way are exactly those who are farther from it.
+  claim if @row == target.row and @block == target.block {
+    match @block.wall {
+      :left => result == (@place > target.place)
+      :right => result == (@place < target.place)
+      :neither => true
+    }
+  }
+
+  // Only an aisle is in the way of a middle, and nothing is in the way of an aisle.
+  claim if result { Int(target.position()) < Int(@position()) }
+
+  @row == target.row
+    and @block == target.block
+    and @aisle() == target.aisle()
+    and @depth() < target.depth()
+}
+
+pub table LayoutError | message: Str {
+  no_aisle            | "a row needs an aisle, written as in ABC|DEF"
+  not_a_letter        | "a row is written with capital letters, and | for an aisle"
+  repeated_letter     | "a letter is used twice in the row"
+  too_far_from_aisle  | "no seat may be more than two seats from an aisle"
+}
+
+// Returns the seats of a row from left to right, given a layout such as "ABC|DEF".
+pub fn seats_in_row(row: Row, layout: Str) -> List<Seat> {
+  blocks = layout.split('|').list()
+  if blocks.size < 2 { fail LayoutError.no_aisle }
+
+  var seats = List<Seat>()
+  for number, letters in blocks {
+    wall: Wall = if number == 0 {
+      :left
+    } else if number == blocks.size - 1 {
+      :right
+    } else {
+      :neither
+    }
+
+    if not letters.bytes.all(byte => byte is 'A'..='Z') { fail LayoutError.not_a_letter }
+    if letters.size > wall.most_seats { fail LayoutError.too_far_from_aisle }
+
+    block = Block { number, size: letters.size, wall }
+    for place, letter in letters.bytes {
+      if seats.any(seat => seat.letter == letter) { fail LayoutError.repeated_letter }
+      seats.push(Seat { row, letter, block, place })
+    }
+  }
+
+  seats
+}
