@@ -1,0 +1,16 @@
+// Short ways for tests to write seats and parties.
+
+import ./cabin { Seat }
+import ./party { Party }
+
+// Returns the seat with a name such as "12A".
+pub fn seat(name: Str, layout: Str = "ABC|DEF") -> Seat {
+  row = name[..name.size - 1].to_int() else panic("no row")
+  seats = cabin.seats_in_row(row, layout) catch _ { panic("a bad layout") }
+  copy (seats.first_where(each_seat => each_seat.name() == name) else panic("no such seat"))
+}
+
+// Returns the party in seats such as "12A 12B".
+pub fn party_in(names: Str, layout: Str = "ABC|DEF") -> Party {
+  Party { seats: names.words().map(name => seat(name, layout)) }
+}

@@ -1,0 +1,29 @@
+// People who travel together, and what one party does to another as it boards.
+
+import ./cabin { Seat }
+
+// Someone who travels alone is a party of one. A party boards as a unit and sorts out its own
+// order, so its members neither disturb nor block each other.
+pub data Party { seats: List<Seat>, needs_early_boarding: Bool = false } where seats.size > 0
+
+// Returns how many members of `seated` get up if `arriving` boards after them. Each gets up once,
+// however many of the newcomers go past.
+pub fn disturbances(seated: Party, arriving: Party) -> Int {
+  claim 0 <= result <= seated.seats.size
+
+  // Nobody is disturbed by passengers who are all across an aisle, or in other rows.
+  claim result <= seated.seats.count(seat => {
+    arriving.seats.any(other => other.row == seat.row and other.block.number == seat.block.number)
+  })
+
+  seated.seats.count(seat => arriving.seats.any(target => seat.is_in_way_of(target)))
+}
+
+// Returns true if `ahead`, while it stands at its rows, holds up the party that is next in line.
+// The door is at the front, so that happens when someone needs to reach or pass one of those rows
+// by the same aisle.
+pub fn blocks(ahead: Party, next: Party) -> Bool {
+  ahead.seats.any(stop => {
+    next.seats.any(target => target.aisle() == stop.aisle() and target.row >= stop.row)
+  })
+}
