@@ -26,3 +26,4 @@
 - A seat that is on both the aisle and the wall is a window.
 - A passenger between two aisles uses the nearer one, or the left one if both are as near, wherever
   the rest of the party sits.
+- Early boarders and their whole parties form one group, in random order like any other.

@@ -1,7 +1,9 @@
-// Short ways for tests to write seats and parties.
+// Short ways for tests to write seats, parties and rules.
 
 import ./cabin { Seat }
 import ./party { Party }
+import ./pattern
+import ./rule { Rule }
 
 // Returns the seat with a name such as "12A".
 pub fn seat(name: Str, layout: Str = "ABC|DEF") -> Seat {
@@ -13,4 +15,14 @@ pub fn seat(name: Str, layout: Str = "ABC|DEF") -> Seat {
 // Returns the party in seats such as "12A 12B".
 pub fn party_in(names: Str, layout: Str = "ABC|DEF") -> Party {
   Party { seats: names.words().map(name => seat(name, layout)) }
+}
+
+// Returns the rule with groups such as "window 1-3, all".
+pub fn rule_of(groups: Str) -> Rule {
+  Rule {
+    name: groups,
+    groups: groups.split(',').map(group => {
+      group.words().map(word => pattern.parse(word) else panic("a bad pattern"))
+    }),
+  }
 }

@@ -1,0 +1,74 @@
+// Grouping rules, and the group that a rule gives each party.
+
+import ./cabin { Seat }
+import ./party { Party }
+import ./pattern { Pattern }
+
+// The groups are in the order that they're called, and each is the seats that match any of its
+// patterns.
+pub data Rule { name: Text, groups: List<List<Pattern>> }
+
+// The number of the group that boards before all of a rule's own, which are numbered from 1.
+pub const early_group = 0
+
+// Returns the first group that names the seat. A seat that none names would board after them all.
+fn Rule.group_of_seat(self, seat: Seat) -> Int {
+  claim 1 <= result <= @groups.size + 1
+
+  1 + (@groups.find_where(group => group.any(pattern => pattern.matches(seat))) else @groups.size)
+}
+
+// Returns true if one of the rule's groups names the seat.
+pub fn Rule.covers(self, seat: Seat) -> Bool { @group_of_seat(seat) <= @groups.size }
+
+// Returns the number on the boarding pass of everyone in the party.
+pub fn Rule.group_of(self, party: Party) -> Int {
+  claim 0 <= result <= @groups.size + 1
+  claim (result == early_group) == party.needs_early_boarding
+
+  // Nobody boards later for traveling with others, and the group is one that a member has.
+  claim every seat in party.seats { result <= @group_of_seat(seat) }
+  claim party.needs_early_boarding or party.seats.any(seat => result == @group_of_seat(seat))
+
+  if party.needs_early_boarding { return early_group }
+  first_called = party.seats.min_by(seat => @group_of_seat(seat)) else panic("an empty party")
+  @group_of_seat(first_called)
+}
+
+// Returns the parties in each group, by its number. Some groups may be empty.
+pub fn Rule.call_groups(self, parties: [Party]) -> List<List<Party>> {
+  claim result.size == @groups.size + 2
+
+  // Each party boards whole, in its own group and in no other.
+  claim every number, group in result {
+    group == parties.filter(party => @group_of(party) == number)
+  }
+
+  claim every party in parties { result[@group_of(party)].has(party) }
+
+  // Those who need early boarding are in the first group to board, and nobody else is.
+  claim every party in parties { result[0].has(party) == party.needs_early_boarding }
+
+  List.filled_by(@groups.size + 2, number => parties.filter(party => @group_of(party) == number))
+}
+
+spec fn is_windows_middles_aisles(rule: Rule) -> Bool {
+  rule.groups.size == 3
+    and rule.groups[0] == [Pattern { position: :window }]
+    and rule.groups[1] == [Pattern { position: :middle }]
+    and rule.groups[2] == [Pattern { position: :aisle }]
+}
+
+// In any line that keeps to the groups of windows, middles and aisles, with everyone traveling
+// alone and nobody boarding early, nobody gets up for anyone who comes later.
+pub proof fn outside_in_disturbs_nobody(rule: Rule, line: [Party]) {
+  require is_windows_middles_aisles(rule)
+  require every alone in line { alone.seats.size == 1 and not alone.needs_early_boarding }
+  require every later in 0..line.size {
+    every earlier in 0..later { rule.group_of(line[earlier]) <= rule.group_of(line[later]) }
+  }
+
+  claim every later in 0..line.size {
+    every earlier in 0..later { party.disturbances(line[earlier], line[later]) == 0 }
+  }
+}
