@@ -1,0 +1,44 @@
+// Splits input files into statements: a keyword and its words, one to a line.
+
+import ./pattern { Pattern }
+
+pub type Keyword = rows | occupied | empty | party | early | rule | group
+
+pub data Statement { file: Text, line: Int, keyword: Keyword, words: List<Text> }
+
+// Something wrong with the input. The message begins with the file and line, if one is to blame.
+pub data Mistake { message: Text }
+
+pub fn Statement.mistake(self, message: Str) -> Mistake {
+  Mistake { message: "{@file}:{@line}: {message}" }
+}
+
+// Reads the statement's words as seat patterns.
+pub fn Statement.patterns(self) -> List<Pattern> {
+  if @words.is_empty() { fail @mistake("{@keyword.name} needs some seats") }
+  @words.map(word => {
+    pattern.parse(word) else fail @mistake(
+      "can't read {word}: expected seats such as 12A, 10-19, 10-19ABC, window:10-19 or all"
+    )
+  })
+}
+
+const byte_order_mark = "\u{FEFF}"
+
+pub fn parse_file(file: Str, text: Str) -> List<Statement> {
+  var statements = List<Statement>()
+  for index, line_text in text.trim_prefix(byte_order_mark).lines() {
+    line = index + 1
+    (code, _) = line_text.cut('#')
+    words: List<Text> = code.words().map(word => copy word)
+    first = words.first() else continue
+    keyword = Keyword.from_name(first) else {
+      known = Keyword.all.map(keyword => keyword.name).join(", ")
+      fail Mistake { message: "{file}:{line}: a line can't begin with {first}, only with: {known}" }
+    }
+
+    statements.push(Statement { file, line, keyword, words: words[1..] })
+  }
+
+  statements
+}

@@ -1,0 +1,20 @@
+test "comments, blank lines, CR LF and a byte-order mark are skipped" {
+  expect parse_file("f", "\u{FEFF}# A comment\r\n\r\n  party\t1A  1B # twins\r\n")
+    == [Statement { file: "f", line: 3, keyword: :party, words: ["1A", "1B"] }]
+}
+
+test "an unknown keyword is refused" {
+  expect parse_file("f", "\nseats 1A") fails Mistake {
+    message: "f:2: a line can't begin with seats, only with: rows, occupied, empty, party, early, rule, group",
+  }
+}
+
+test "patterns have to be there, and be readable" {
+  expect parse_file("f", "early")[0].patterns() fails Mistake {
+    message: "f:1: early needs some seats",
+  }
+
+  expect parse_file("f", "early 1A A1")[0].patterns() fails Mistake {
+    message: "f:1: can't read A1: expected seats such as 12A, 10-19, 10-19ABC, window:10-19 or all",
+  }
+}
