@@ -27,3 +27,7 @@
 - A passenger between two aisles uses the nearer one, or the left one if both are as near, wherever
   the rest of the party sits.
 - Early boarders and their whole parties form one group, in random order like any other.
+- A `party` or `early` line that names an empty seat is refused, and so is a seat in two parties.
+- A line that names a seat that the cabin lacks is refused, unless it's a `group`.
+- A rule that leaves an occupied seat out of all its groups is refused, even if that passenger
+  would board early or with a companion.
