@@ -1,9 +1,11 @@
 // Short ways for tests to write seats, parties and rules.
 
 import ./cabin { Seat }
+import ./flight
 import ./party { Party }
 import ./pattern
 import ./rule { Rule }
+import ./statement
 
 // Returns the seat with a name such as "12A".
 pub fn seat(name: Str, layout: Str = "ABC|DEF") -> Seat {
@@ -25,4 +27,10 @@ pub fn rule_of(groups: Str) -> Rule {
       group.words().map(word => pattern.parse(word) else panic("a bad pattern"))
     }),
   }
+}
+
+// Reads a flight, and returns the groups of its first rule.
+pub fn groups_in(text: Str) -> List<List<Party>> {
+  read = flight.assemble(statement.parse_file("flight", text))
+  read.rules[0].call_groups(read.parties)
 }
