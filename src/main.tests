@@ -1,0 +1,66 @@
+// These tests run the real main on a simulated machine.
+import server/scenarios { CommandResult, run_command }
+
+const passengers = """
+  rows 1-2 ABC|DE
+  occupied all
+  party 2A 2B
+  early 2E
+  """
+
+const rules = """
+  rule Random
+    group all
+  rule Outside in
+    group window
+    group middle
+    group aisle
+  """
+
+fn with_tool(scene: fn()) {
+  files: [(Str, [u8])] = [("flight", passengers), ("rules", rules), ("binary", [255])]
+  scenarios.run(main, autostart: false, files: files, scene)
+}
+
+test "rules are compared, and the best is named" with scenarios {
+  expected = """
+    10 passengers in 10 seats: 1 party, 8 traveling alone, 1 boarding early
+
+    Rule        Expected disturbances  Expected blockages  Group sizes
+    Random                      2.500               5.500  9
+    Outside in                  0.000               5.333  4 1 4
+
+    Best rule: Outside in
+
+    """
+
+  with_tool(() => {
+    expect run_command("flight rules") == CommandResult { stdout: expected }
+    expect run_command("flight -", input: rules) == CommandResult { stdout: expected }
+  })
+}
+
+test "--exact prints fractions" with scenarios {
+  with_tool(() => {
+    expect run_command("--exact flight rules").stdout.contains("5/2                11/2  9\n")
+  })
+}
+
+test "rules that tie are all named" with scenarios {
+  with_tool(() => {
+    output = run_command("flight -", input: "rule One\ngroup all\nrule Two\ngroup 1-2").stdout
+    expect output.ends_with("Best rules, tied: One; Two\n")
+  })
+}
+
+test "each kind of failure has its message and exit code" with scenarios {
+  with_tool(() => {
+    expect run_command("flight rules -", input: "\nparty 2B 2C")
+      == CommandResult { exit_code: 1, stderr: "standup: -:2: 2B is already in another party\n" }
+    expect run_command("binary")
+      == CommandResult { exit_code: 1, stderr: "standup: binary: this isn't UTF-8 text\n" }
+    expect run_command("absent")
+      == CommandResult { exit_code: 2, stderr: "standup: \"absent\": no such file or folder\n" }
+    expect run_command(each("", "--nope flight")).exit_code == 2
+  })
+}

@@ -1,0 +1,51 @@
+// The text that the analyst reads.
+
+import printf
+import unicode
+import ./flight { Flight }
+import ./fraction { Fraction }
+import ./score { Score }
+
+pub type Style = rounded | exact
+
+fn Style.average(self, value: Fraction) -> Text {
+  match self {
+    :rounded => value.rounded()
+    :exact => value.exact()
+  }
+}
+
+fn title(score: Score) -> Text { printf.replace_control_chars(score.name) }
+
+pub fn overview(flight: Flight) -> Text {
+  passengers = flight.passenger_count().with_noun("passenger", "passengers")
+  seats = flight.seats.size.with_noun("seat", "seats")
+  parties = flight.parties.count(party => party.seats.size > 1).with_noun("party", "parties")
+  alone = flight.parties.count(party => party.seats.size == 1)
+  early = flight.parties.filter(party => party.needs_early_boarding).sum(party => party.seats.size)
+  "{passengers} in {seats}: {parties}, {alone} traveling alone, {early} boarding early\n"
+}
+
+// Lists the passengers in each of the rule's own groups, which come after the early boarders.
+fn group_sizes(score: Score) -> Text {
+  own_groups = score.groups[1..score.groups.size - 1]
+  own_groups.map(group => "{group.sum(party => party.seats.size)}").join(" ")
+}
+
+pub fn comparison(scores: [Score], style: Style) -> Text {
+  var rows: List<List<Text>> = [
+    ["Rule", "Expected disturbances", "Expected blockages", "Group sizes"],
+  ]
+  for score in scores {
+    rows.push([
+      title(score),
+      style.average(score.disturbances),
+      style.average(score.blockages),
+      group_sizes(score),
+    ])
+  }
+
+  winners = score.best(scores).map(title)
+  label = if winners.size == 1 { "Best rule" } else { "Best rules, tied" }
+  "{unicode.format_table(rows, [:left, :right, :right])}\n{label}: {winners.join("; ")}\n"
+}
