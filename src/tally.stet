@@ -97,11 +97,12 @@ fn merge_table(most_a: Size, most_b: Size) -> List<List<Nat>> {
   ways
 }
 
-// Merges two tallies that have the same open parties and no closed party in common. Two lines fit
-// together if their open parties are in the same order, and then the closed parties in each gap can
-// be merged in any way.
-pub fn Tally.join(self, other: Tally) -> Tally {
-  require @open == other.open
+// Merges two tallies, where a party that is closed in one isn't in the other. Once both have the
+// same open parties, two lines fit together if those are in the same order, and then the closed
+// parties in each gap can be merged in any way.
+pub fn Tally.join(take self, take other: Tally) -> Tally {
+  @admit(other.open)
+  other.admit(@open)
 
   var by_ranks = Map<List<Int>, List<(Places, Spacing)>>()
   for places, _ in other.by_places {

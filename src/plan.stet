@@ -1,0 +1,122 @@
+// Chooses the order in which to close a cluster's parties, and counts the cluster that way.
+//
+// Any order gives the same counts, but the work grows steeply with the number of parties that are
+// open at once.
+
+import big { Nat }
+import ./cluster { Cluster }
+import ./fraction { nat }
+import ./tally { Conflict, Tally }
+
+// Joins the tallies that the steps in `inputs` made, admits `neighbors`, counts the conflicts and
+// closes the party. That leaves the neighbors open, and `closed` parties closed.
+data Step {
+  party: Int,
+  neighbors: List<Int>,
+  inputs: List<Int>,
+  conflicts: List<Conflict>,
+  closed: Int,
+}
+
+pub type Plan { steps: List<Step> }
+
+// A party that no step has closed yet. Its neighbors have to be open when it's closed, since it has
+// a conflict with them or shares a tally. `inputs` has the unjoined steps that left it open.
+data Waiting { neighbors: Set<Int> = Set(), inputs: List<Int> = [], conflicts: List<Conflict> = [] }
+
+type Planner { waiting: Map<Int, Waiting>, steps: List<Step> = [] }
+
+fn Planner.new(cluster: Cluster) -> Planner {
+  var waiting = Map.of(cluster.parties, party => (party, Waiting {}))
+  for conflict in cluster.conflicts {
+    for (party, other) in [
+      (conflict.seated, conflict.arriving),
+      (conflict.arriving, conflict.seated),
+    ] {
+      waiting[party].neighbors.add(other)
+      waiting[party].conflicts.push(conflict)
+    }
+  }
+
+  Planner { waiting }
+}
+
+// Returns how many pairs of the party's neighbors would be newly linked by closing it, twice over.
+fn Planner.new_links(self, party: Waiting) -> Int {
+  var links = 0
+  for first in party.neighbors {
+    known = @waiting[first].neighbors
+    links += party.neighbors.count(second => second != first and not known.has(second))
+  }
+
+  links
+}
+
+fn Planner.closed_around(self, party: Waiting) -> Int {
+  party.inputs.sum(input => @steps[input].closed)
+}
+
+// Works inward from the cluster's loose ends, and leaves large tallies until few parties are open.
+fn Planner.choose(self) -> Int? {
+  fewest = try @waiting.map((_, party) => party.neighbors.size).min()
+  choices = @waiting.filter_map((id, party) => {
+    if party.neighbors.size > fewest + 1 { return none }
+    (@new_links(party), party.neighbors.size, @closed_around(party), id)
+  })
+
+  choices.min()?.3
+}
+
+fn Planner.close(edit self, id: Int) {
+  party = @waiting.swap_remove(id) else panic("the party was closed already")
+  for neighbor in party.neighbors {
+    edit other = @waiting[neighbor]
+    other.neighbors.add_all(party.neighbors)
+    other.neighbors.retain(kept => kept != id and kept != neighbor)
+    other.conflicts.retain(conflict => conflict.seated != id and conflict.arriving != id)
+    other.inputs.retain(input => not party.inputs.has(input))
+    other.inputs.push(@steps.size)
+  }
+
+  @steps.push(Step {
+    party: id,
+    neighbors: party.neighbors.keys(),
+    inputs: party.inputs.sorted_by(input => (@steps[input].neighbors.size, @steps[input].closed)),
+    conflicts: party.conflicts,
+    closed: @closed_around(party) + 1,
+  })
+}
+
+pub fn Plan.new(cluster: Cluster) -> Plan {
+  var planner = Planner(cluster)
+  while planner.choose() is some(party) { planner.close(party) }
+  Plan { steps: planner.steps }
+}
+
+// No count can be more than the number of orders of the whole cluster.
+fn slot_bits(party_count: Size) -> Int {
+  var orders = nat(1)
+  for factor in 1..=party_count { orders = orders.mul(nat(factor)) }
+  orders.bit_length()
+}
+
+// Returns how many orders of the cluster's parties give each number of disturbances.
+pub fn Plan.count_orders(self) -> List<Nat> {
+  empty = Tally(slot_bits(@steps.size))
+  var unjoined = Map<Int, Tally>()
+  for index, step in @steps {
+    var tally = copy empty
+    for at, input in step.inputs {
+      other = unjoined.swap_remove(input) else panic("a tally was joined twice")
+      tally = if at == 0 { other } else { tally.join(other) }
+    }
+
+    tally.admit(step.neighbors + [step.party])
+    for conflict in step.conflicts { tally.charge(conflict) }
+    tally.close(step.party)
+    unjoined[index] = tally
+  }
+
+  // A cluster is connected, so the last step has joined all of the others.
+  unjoined[@steps.size - 1].finish()
+}

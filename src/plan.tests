@@ -1,0 +1,67 @@
+type Id = Int where 0 <= it < 7
+type Weight = Int where 1 <= it <= 3
+
+// Tries every way to continue `line`, and counts each by its disturbances.
+fn try_orders(cluster: Cluster, line: [Int], disturbances: Int, edit orders: List<Int>) {
+  if line.size == cluster.parties.size {
+    orders.grow_to(disturbances + 1, 0)
+    orders[disturbances] += 1
+  }
+
+  for next in cluster.parties.filter(party => not line.has(party)) {
+    met = cluster.conflicts.filter(
+      conflict => conflict.arriving == next and line.has(conflict.seated)
+    )
+    try_orders(
+      cluster,
+      line + [next],
+      disturbances + met.sum(conflict => conflict.disturbances),
+      edit orders,
+    )
+  }
+}
+
+// Each new party has a conflict with an earlier one, so that they form one cluster.
+fn cluster_of(tree: [(Id, Weight)], extra: [(Id, Id, Weight)]) -> Cluster {
+  var conflicts = List<Conflict>()
+  for index, (parent, disturbances) in tree {
+    conflicts.push(Conflict { seated: parent % (index + 1), arriving: index + 1, disturbances })
+  }
+
+  size = tree.size + 1
+  for (first, second, disturbances) in extra {
+    (seated, arriving) = (first % size, second % size)
+    if seated != arriving { conflicts.push(Conflict { seated, arriving, disturbances }) }
+  }
+
+  Cluster { parties: List.filled_by(size, party => party), conflicts }
+}
+
+test "a plan's counts are those of trying every order" (
+  tree: [(Id, Weight); 5],
+  extra: List<(Id, Id, Weight)>,
+) {
+  cluster = cluster_of(tree, extra.first_items(10))
+  var orders = List<Int>()
+  try_orders(cluster, [], 0, edit orders)
+  expect Plan(cluster).count_orders() == orders.map(count => nat(count))
+}
+
+test "a chain of 30 parties gives the Eulerian numbers, which outgrow 64 bits" {
+  var eulerian: List<Nat> = [nat(1)]
+  for size in 2..=30 {
+    padded = List.filled(1, nat(0)) + eulerian + [nat(0)]
+    eulerian =
+      List.filled_by(size, k => padded[k + 1].mul(nat(k + 1)).add(padded[k].mul(nat(size - k))))
+  }
+
+  conflicts =
+    List.filled_by(29, seated => Conflict { seated, arriving: seated + 1, disturbances: 1 })
+  chain = Cluster { parties: List.filled_by(30, party => party), conflicts }
+  expect Plan(chain).count_orders() == eulerian
+}
+
+test "a party that is in the way of 40 strangers is as likely to get up for any number of them" {
+  orders = Plan(cluster_of(List.filled(40, (Id(0), Weight(1))), [])).count_orders()
+  expect orders.size == 41 and orders.all(count => count == orders[0])
+}
