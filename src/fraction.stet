@@ -43,9 +43,14 @@ pub fn Fraction.exact(self) -> Text {
   if @denominator == nat(1) { @numerator.decimal() } else { "{@numerator}/{@denominator}" }
 }
 
-// Returns the fraction times 10^places as a whole number, with a half rounded up.
+// Divides, and rounds to the nearest whole number, or up from a half.
+fn nearest(dividend: Nat, divisor: Nat) -> Nat {
+  quotient(dividend.shl(1).add(divisor), divisor.shl(1))
+}
+
+// Returns the fraction times 10^places, as a whole number.
 fn Fraction.scaled(self, places: Size) -> Nat {
-  quotient(@numerator.mul(nat(10).pow(places)).shl(1).add(@denominator), @denominator.shl(1))
+  nearest(@numerator.mul(nat(10).pow(places)), @denominator)
 }
 
 fn with_point(number: Nat, places: Size) -> Text {
@@ -55,3 +60,26 @@ fn with_point(number: Nat, places: Size) -> Text {
 
 // Writes the fraction to three places, as in "0.750".
 pub fn Fraction.rounded(self) -> Text { with_point(@scaled(3), 3) }
+
+// Writes a chance, as in "16.667%" or "2.05e-45%". Only the impossible is written as 0, and only
+// the certain as 100.
+pub fn Fraction.percent(self) -> Text {
+  thousandths = @scaled(5)
+  if thousandths == nat(100_000) and @numerator != @denominator { return ">99.999%" }
+  if @numerator.is_zero() or not @is_less_than(Fraction.of(1, 100_000)) {
+    return "{with_point(thousandths, 3)}%"
+  }
+
+  // Find the fewest places that show three digits. A bit is worth over 0.3 of a digit, so this
+  // starts just short of them.
+  var places = (@denominator.bit_length() - @numerator.bit_length()) * 3 / 10
+  while @scaled(places + 1).compare(nat(1000)) < 0 { places += 1 }
+  "{with_point(@scaled(places), 2)}e-{places - 4}%"
+}
+
+// Returns this fraction's share of `whole`, in units of 1/`parts`, to the nearest one.
+pub fn Fraction.share_of(self, whole: Fraction, parts: Size) -> Int {
+  share =
+    nearest(@numerator.mul(whole.denominator).mul(nat(parts)), @denominator.mul(whole.numerator))
+  share.to_integer().to_int() else panic("the share is far more than the whole")
+}

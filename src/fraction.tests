@@ -18,3 +18,20 @@ test "a half is rounded up" {
   expect Fraction.of(200, 3).rounded() == "66.667"
   expect Fraction.of(19_999, 2000).rounded() == "10.000"
 }
+
+test "a chance is never rounded to impossible or certain" {
+  expect Fraction.of(1, 6).percent() == "16.667%"
+  expect Fraction.of(0, 1).percent() == "0.000%"
+  expect Fraction.of(1, 1).percent() == "100.000%"
+  expect Fraction.of(999_999, 1_000_000).percent() == ">99.999%"
+  expect Fraction.of(1, 100_000).percent() == "0.001%"
+  expect Fraction.of(1, 100_001).percent() == "1.00e-3%"
+  expect Fraction.of(996, 100_000_000).percent() == "9.96e-4%"
+  expect Fraction.of(1, 1_000_000).percent() == "1.00e-4%"
+  expect Fraction(nat(1), nat(6).pow(60)).percent() == "2.05e-45%"
+  expect Fraction(nat(7), nat(10).pow(5000)).percent() == "7.00e-4998%"
+}
+
+test "a share is rounded to the nearest part" {
+  expect Fraction.of(1, 6).share_of(Fraction.of(1, 2), 20) == 7
+}

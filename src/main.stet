@@ -6,14 +6,16 @@ import cli
 import io
 import system
 import ./flight
+import ./odds
 import ./report
 import ./score
 import ./statement { Mistake, Statement }
 
 // Compares boarding rules by how many seated passengers have to get up.
 data Options {
-  files: Files,  // the cabin, passengers and rules, in one file or several (- is standard input)
-  exact: Bool,   // print fractions, and don't round
+  files: Files,   // the cabin, passengers and rules, in one file or several (- is standard input)
+  summary: Bool,  // compare the rules, and leave out the odds
+  exact: Bool,    // print fractions, and don't round
 }
 
 Options is cli.Cli { files as "FILE" }
@@ -41,7 +43,16 @@ fn run(options: Options) -> Exit {
   today = flight.assemble(read_statements(options.files))
   scores = score.score_rules(today)
   style: report.Style = if options.exact { :exact } else { :rounded }
-  io.write_stdout("{report.overview(today)}\n{report.comparison(scores, style)}")
+  io.write_stdout("{report.overview(today)}\n")
+  if not options.summary {
+    for scored in scores {
+      table = report.odds_table(odds.of_boarding(scored.groups), style)
+      io.write_stdout("{report.heading(scored)}{table}\n")
+    }
+  }
+
+  // This comes last, so that it's still on the screen after the long tables.
+  io.write_stdout(report.comparison(scores, style))
   :success
 }
 

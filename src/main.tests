@@ -22,9 +22,22 @@ fn with_tool(scene: fn()) {
   scenarios.run(main, autostart: false, files: files, scene)
 }
 
-test "rules are compared, and the best is named" with scenarios {
+test "each rule gets its odds, the rules are compared, and the best is named" with scenarios {
   expected = """
     10 passengers in 10 seats: 1 party, 8 traveling alone, 1 boarding early
+
+    Rule: Random
+    Disturbances   Chance  This or fewer
+               0   4.167%         4.167%  ####
+               1  16.667%        20.833%  #################
+               2  29.167%        50.000%  ##############################
+               3  29.167%        79.167%  ##############################
+               4  16.667%        95.833%  #################
+               5   4.167%       100.000%  ####
+
+    Rule: Outside in
+    Disturbances    Chance  This or fewer
+               0  100.000%       100.000%  ##############################
 
     Rule        Expected disturbances  Expected blockages  Group sizes
     Random                      2.500               5.500  9
@@ -42,7 +55,17 @@ test "rules are compared, and the best is named" with scenarios {
 
 test "--exact prints fractions" with scenarios {
   with_tool(() => {
-    expect run_command("--exact flight rules").stdout.contains("5/2                11/2  9\n")
+    output = run_command("--exact flight rules").stdout
+    expect output.contains("2    7/24            1/2  ###")
+    expect output.contains("5/2                11/2  9\n")
+  })
+}
+
+test "--summary leaves out the odds" with scenarios {
+  with_tool(() => {
+    full = run_command("flight rules").stdout.lines().map(line => copy line)
+    brief = run_command("--summary flight rules").stdout.lines().map(line => copy line)
+    expect brief == full[..2] + full.last_items(5)
   })
 }
 

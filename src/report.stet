@@ -4,6 +4,7 @@ import printf
 import unicode
 import ./flight { Flight }
 import ./fraction { Fraction }
+import ./odds { Odds }
 import ./score { Score }
 
 pub type Style = rounded | exact
@@ -11,6 +12,13 @@ pub type Style = rounded | exact
 fn Style.average(self, value: Fraction) -> Text {
   match self {
     :rounded => value.rounded()
+    :exact => value.exact()
+  }
+}
+
+fn Style.chance(self, value: Fraction) -> Text {
+  match self {
+    :rounded => value.percent()
     :exact => value.exact()
   }
 }
@@ -24,6 +32,33 @@ pub fn overview(flight: Flight) -> Text {
   alone = flight.parties.count(party => party.seats.size == 1)
   early = flight.parties.filter(party => party.needs_early_boarding).sum(party => party.seats.size)
   "{passengers} in {seats}: {parties}, {alone} traveling alone, {early} boarding early\n"
+}
+
+pub fn heading(score: Score) -> Text { "Rule: {title(score)}\n" }
+
+const longest_bar = 30
+
+pub fn odds_table(odds: Odds, style: Style) -> Text {
+  outcomes = odds.outcomes()
+  var highest = Fraction.of(0, 1)
+  for outcome in outcomes {
+    if highest.is_less_than(outcome.chance) { highest = outcome.chance }
+  }
+
+  var rows: List<List<Text>> = [["Disturbances", "Chance", "This or fewer"]]
+  for outcome in outcomes {
+    var row: List<Text> = [
+      "{outcome.disturbances}",
+      style.chance(outcome.chance),
+      style.chance(outcome.chance_of_no_more),
+    ]
+
+    bar = outcome.chance.share_of(highest, longest_bar)
+    if bar > 0 { row.push("#".repeat(bar)) }
+    rows.push(row)
+  }
+
+  unicode.format_table(rows, [:right, :right, :right])
 }
 
 // Lists the passengers in each of the rule's own groups, which come after the early boarders.
