@@ -31,3 +31,7 @@
 - A line that names a seat that the cabin lacks is refused, unless it's a `group`.
 - A rule that leaves an occupied seat out of all its groups is refused, even if that passenger
   would board early or with a companion.
+- Rules are compared on exact values, so two that print alike when rounded may not tie.
+- A chance is never printed as 0% or 100% unless it's exactly that.
+- `--effort` applies to each set of linked parties, and goes by an estimate that is the same on
+  every machine.

@@ -5,6 +5,7 @@
 import cli
 import io
 import system
+import ./cost { Effort }
 import ./flight
 import ./odds
 import ./report
@@ -13,19 +14,21 @@ import ./statement { Mistake, Statement }
 
 // Compares boarding rules by how many seated passengers have to get up.
 data Options {
-  files: Files,   // the cabin, passengers and rules, in one file or several (- is standard input)
+  files: Files,  // the cabin, passengers and rules, in one file or several (- is standard input)
   summary: Bool,  // compare the rules, and leave out the odds
-  exact: Bool,    // print fractions, and don't round
+  exact: Bool,  // print fractions, and don't round
+  effort: Effort = 1,  // allow N times the usual time and memory for scattered parties
 }
 
 Options is cli.Cli { files as "FILE" }
 
 type Files = List<cli.FileOrDash> where it.size > 0
 
-table Exit  | code: u8 {
-  success   | 0
-  bad_input | 1
-  io_failed | 2
+table Exit     | code: u8 {
+  success      | 0
+  bad_input    | 1
+  io_failed    | 2
+  odds_missing | 3
 }
 
 fn read_statements(files: [cli.FileOrDash]) -> List<Statement> {
@@ -44,16 +47,25 @@ fn run(options: Options) -> Exit {
   scores = score.score_rules(today)
   style: report.Style = if options.exact { :exact } else { :rounded }
   io.write_stdout("{report.overview(today)}\n")
+  var exit = Exit.success
   if not options.summary {
     for scored in scores {
-      table = report.odds_table(odds.of_boarding(scored.groups), style)
+      table = report.odds_table(
+        odds.of_boarding(scored.groups, options.effort),
+        style,
+      ) catch tangle {
+        io.print_error("standup: the odds weren't counted for {report.title(scored)}")
+        exit = :odds_missing
+        report.no_odds(tangle)
+      }
+
       io.write_stdout("{report.heading(scored)}{table}\n")
     }
   }
 
   // This comes last, so that it's still on the screen after the long tables.
   io.write_stdout(report.comparison(scores, style))
-  :success
+  exit
 }
 
 fn main() -> u8 {

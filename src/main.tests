@@ -87,3 +87,33 @@ test "each kind of failure has its message and exit code" with scenarios {
     expect run_command(each("", "--nope flight")).exit_code == 2
   })
 }
+
+// Thirteen parties, of which every two sit side by side in some row.
+fn tangled_flight() -> Text {
+  var parties: List<Text> = List.filled(13, "party"), row = 0
+  for second in 0..13 {
+    for first in 0..second {
+      row += 1
+      parties[first] += " {row}A"
+      parties[second] += " {row}B"
+    }
+  }
+
+  "rows 1-{row} AB|\noccupied all\n{parties.join("\n")}\n"
+}
+
+test "odds that are too hard to count are left out, and the rest is still reported" with scenarios {
+  with_tool(() => {
+    input = tangled_flight()
+      + "rule Random\ngroup all\nrule In turn\n"
+      + List.filled_by(78, row => "group {row + 1}A\n").join("")
+      + "group all"
+    ran = run_command("-", input: input)
+    expect ran.exit_code == 3
+    expect ran.stderr == "standup: the odds weren't counted for Random\n"
+    expect ran.stdout.contains("link 13 parties and lone passengers in rows 1 to 78.")
+    expect ran.stdout.contains("Rule: In turn\nDisturbances")
+    expect ran.stdout.ends_with("Best rule: In turn\n")
+    expect run_command("--summary -", input: input).exit_code == 0
+  })
+}

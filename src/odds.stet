@@ -3,6 +3,7 @@
 import big { Nat }
 import ./averages
 import ./cluster
+import ./cost { Effort }
 import ./fraction { Fraction, nat }
 import ./party { Party }
 import ./plan { Plan }
@@ -65,11 +66,24 @@ pub fn Odds.outcomes(self) -> List<Outcome> {
   outcomes
 }
 
+// So many parties depend on each other that counting their orders would take too much effort.
+pub data TooTangled { parties: List<Party> }
+
+// Everything is planned before anything is counted, so that a refusal comes at once.
+fn plan_clusters(groups: [List<Party>], effort: Effort) -> List<Plan> {
+  groups.flat_map(group => {
+    cluster.clusters_in(group).map(linked => {
+      Plan.within(effort, linked)
+        else fail TooTangled { parties: linked.parties.map(index => group[index]) }
+    })
+  })
+}
+
 // Returns the odds when the groups board in turn, each with its parties in random order.
-pub fn of_boarding(groups: [List<Party>]) -> Odds {
+pub fn of_boarding(groups: [List<Party>], effort: Effort = 1) -> Odds {
   var within = Odds.certain(0)
-  for linked in groups.flat_map(group => cluster.clusters_in(group)) {
-    within = within.plus(Odds.of_orders(Plan(linked).count_orders()))
+  for plan in plan_clusters(groups, effort) {
+    within = within.plus(Odds.of_orders(plan.count_orders()))
   }
 
   odds = within.plus(Odds.certain(averages.disturbances_between(groups)))

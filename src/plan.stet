@@ -5,18 +5,13 @@
 
 import big { Nat }
 import ./cluster { Cluster }
+import ./cost { Cost, Effort, Outline }
 import ./fraction { nat }
 import ./tally { Conflict, Tally }
 
-// Joins the tallies that the steps in `inputs` made, admits `neighbors`, counts the conflicts and
-// closes the party. That leaves the neighbors open, and `closed` parties closed.
-data Step {
-  party: Int,
-  neighbors: List<Int>,
-  inputs: List<Int>,
-  conflicts: List<Conflict>,
-  closed: Int,
-}
+// Joins the tallies that the steps in `inputs` made, admits the other parties that `made` has open,
+// counts the conflicts and closes the party.
+data Step { party: Int, inputs: List<Int>, conflicts: List<Conflict>, made: Outline }
 
 pub type Plan { steps: List<Step> }
 
@@ -24,7 +19,7 @@ pub type Plan { steps: List<Step> }
 // a conflict with them or shares a tally. `inputs` has the unjoined steps that left it open.
 data Waiting { neighbors: Set<Int> = Set(), inputs: List<Int> = [], conflicts: List<Conflict> = [] }
 
-type Planner { waiting: Map<Int, Waiting>, steps: List<Step> = [] }
+type Planner { waiting: Map<Int, Waiting>, cost: Cost, steps: List<Step> = [] }
 
 fn Planner.new(cluster: Cluster) -> Planner {
   var waiting = Map.of(cluster.parties, party => (party, Waiting {}))
@@ -38,7 +33,7 @@ fn Planner.new(cluster: Cluster) -> Planner {
     }
   }
 
-  Planner { waiting }
+  Planner { waiting, cost: Cost(slot_bits(cluster.parties.size)) }
 }
 
 // Returns how many pairs of the party's neighbors would be newly linked by closing it, twice over.
@@ -53,7 +48,7 @@ fn Planner.new_links(self, party: Waiting) -> Int {
 }
 
 fn Planner.closed_around(self, party: Waiting) -> Int {
-  party.inputs.sum(input => @steps[input].closed)
+  party.inputs.sum(input => @steps[input].made.closed)
 }
 
 // Works inward from the cluster's loose ends, and leaves large tallies until few parties are open.
@@ -67,6 +62,27 @@ fn Planner.choose(self) -> Int? {
   choices.min()?.3
 }
 
+// Works out the step that closes a party, and adds its cost.
+fn Planner.step_for(edit self, id: Int, party: Waiting) -> Step {
+  inputs =
+    party.inputs.sorted_by(input => (@steps[input].made.open.size, @steps[input].made.closed))
+  var outline = Outline {}
+  for at, input in inputs {
+    outline = if at == 0 {
+      copy @steps[input].made
+    } else {
+      @cost.add_join(outline, @steps[input].made)
+    }
+  }
+
+  outline.open = party.neighbors.union(Set.of([id]))
+  outline.most_disturbances += party.conflicts.sum(conflict => conflict.disturbances)
+  @cost.add_tally(outline)
+
+  made = Outline { ..outline, open: party.neighbors, closed: outline.closed + 1 }
+  Step { party: id, inputs, conflicts: party.conflicts, made }
+}
+
 fn Planner.close(edit self, id: Int) {
   party = @waiting.swap_remove(id) else panic("the party was closed already")
   for neighbor in party.neighbors {
@@ -78,18 +94,18 @@ fn Planner.close(edit self, id: Int) {
     other.inputs.push(@steps.size)
   }
 
-  @steps.push(Step {
-    party: id,
-    neighbors: party.neighbors.keys(),
-    inputs: party.inputs.sorted_by(input => (@steps[input].neighbors.size, @steps[input].closed)),
-    conflicts: party.conflicts,
-    closed: @closed_around(party) + 1,
-  })
+  step = @step_for(id, party)
+  @steps.push(step)
 }
 
-pub fn Plan.new(cluster: Cluster) -> Plan {
+// Returns none if counting the cluster would take more than this effort.
+pub fn Plan.within(effort: Effort, cluster: Cluster) -> Plan? {
   var planner = Planner(cluster)
-  while planner.choose() is some(party) { planner.close(party) }
+  while planner.choose() is some(party) {
+    planner.close(party)
+    if not planner.cost.is_within(effort) { return none }
+  }
+
   Plan { steps: planner.steps }
 }
 
@@ -111,7 +127,7 @@ pub fn Plan.count_orders(self) -> List<Nat> {
       tally = if at == 0 { other } else { tally.join(other) }
     }
 
-    tally.admit(step.neighbors + [step.party])
+    tally.admit(step.made.open.keys() + [step.party])
     for conflict in step.conflicts { tally.charge(conflict) }
     tally.close(step.party)
     unjoined[index] = tally

@@ -1,6 +1,10 @@
 type Id = Int where 0 <= it < 7
 type Weight = Int where 1 <= it <= 3
 
+fn counted(cluster: Cluster) -> List<Nat> {
+  (Plan.within(1, cluster) else panic("too much work")).count_orders()
+}
+
 // Tries every way to continue `line`, and counts each by its disturbances.
 fn try_orders(cluster: Cluster, line: [Int], disturbances: Int, edit orders: List<Int>) {
   if line.size == cluster.parties.size {
@@ -44,7 +48,7 @@ test "a plan's counts are those of trying every order" (
   cluster = cluster_of(tree, extra.first_items(10))
   var orders = List<Int>()
   try_orders(cluster, [], 0, edit orders)
-  expect Plan(cluster).count_orders() == orders.map(count => nat(count))
+  expect counted(cluster) == orders.map(count => nat(count))
 }
 
 test "a chain of 30 parties gives the Eulerian numbers, which outgrow 64 bits" {
@@ -58,10 +62,27 @@ test "a chain of 30 parties gives the Eulerian numbers, which outgrow 64 bits" {
   conflicts =
     List.filled_by(29, seated => Conflict { seated, arriving: seated + 1, disturbances: 1 })
   chain = Cluster { parties: List.filled_by(30, party => party), conflicts }
-  expect Plan(chain).count_orders() == eulerian
+  expect counted(chain) == eulerian
 }
 
 test "a party that is in the way of 40 strangers is as likely to get up for any number of them" {
-  orders = Plan(cluster_of(List.filled(40, (Id(0), Weight(1))), [])).count_orders()
+  orders = counted(cluster_of(List.filled(40, (Id(0), Weight(1))), []))
   expect orders.size == 41 and orders.all(count => count == orders[0])
+}
+
+fn everyone_in_conflict(size: Size) -> Cluster {
+  var conflicts = List<Conflict>()
+  for arriving in 0..size {
+    for seated in 0..arriving {
+      conflicts.push(Conflict { seated, arriving, disturbances: 1 })
+    }
+  }
+
+  Cluster { parties: List.filled_by(size, party => party), conflicts }
+}
+
+test "a cluster is only planned if the effort allows for it" {
+  expect Plan.within(1, everyone_in_conflict(11)) is none
+  expect Plan.within(100, everyone_in_conflict(11)) is not none
+  expect Plan.within(Int.max_value(), everyone_in_conflict(30)) is none
 }

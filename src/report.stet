@@ -4,7 +4,7 @@ import printf
 import unicode
 import ./flight { Flight }
 import ./fraction { Fraction }
-import ./odds { Odds }
+import ./odds { Odds, TooTangled }
 import ./score { Score }
 
 pub type Style = rounded | exact
@@ -23,7 +23,7 @@ fn Style.chance(self, value: Fraction) -> Text {
   }
 }
 
-fn title(score: Score) -> Text { printf.replace_control_chars(score.name) }
+pub fn title(score: Score) -> Text { printf.replace_control_chars(score.name) }
 
 pub fn overview(flight: Flight) -> Text {
   passengers = flight.passenger_count().with_noun("passenger", "passengers")
@@ -59,6 +59,15 @@ pub fn odds_table(odds: Odds, style: Style) -> Text {
   }
 
   unicode.format_table(rows, [:right, :right, :right])
+}
+
+pub fn no_odds(tangle: TooTangled) -> Text {
+  rows = tangle.parties.flat_map(party => party.seats.map(seat => seat.row)).sorted()
+  """
+    The odds weren't counted: scattered parties link {tangle.parties.size} parties and lone passengers in rows {rows[0]} to {rows[rows.size - 1]}.
+    A larger --effort allows more time and memory. The comparison below is still exact.
+
+    """
 }
 
 // Lists the passengers in each of the rule's own groups, which come after the early boarders.
