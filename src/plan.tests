@@ -1,3 +1,5 @@
+import random
+
 type Id = Int where 0 <= it < 7
 type Weight = Int where 1 <= it <= 3
 
@@ -85,4 +87,51 @@ test "a cluster is only planned if the effort allows for it" {
   expect Plan.within(1, everyone_in_conflict(11)) is none
   expect Plan.within(100, everyone_in_conflict(11)) is not none
   expect Plan.within(Int.max_value(), everyone_in_conflict(30)) is none
+}
+
+// Counts the orders of each set of parties that could be at the head of the line, by bit mask.
+fn count_by_subsets(cluster: Cluster) -> List<Int> {
+  var orders = List.filled(1 << cluster.parties.size, List<Int>())
+  orders[0] = [1]
+  for boarded in 0..orders.size {
+    so_far = copy orders[boarded]
+    for next in cluster.parties.filter(party => (boarded >> party) % 2 == 0) {
+      added = cluster.conflicts.sum(conflict => {
+        if conflict.arriving == next and (boarded >> conflict.seated) % 2 == 1 {
+          conflict.disturbances
+        } else {
+          0
+        }
+      })
+
+      edit longer = orders[boarded + (1 << next)]
+      longer.grow_to(so_far.size + added, 0)
+      for disturbances, count in so_far { longer[disturbances + added] += count }
+    }
+  }
+
+  orders[orders.size - 1]
+}
+
+// These are large enough to join tallies that have several parties open and several closed.
+test "twelve parties with loops among them agree with counting by subsets" {
+  var rng = random.new(1)
+  for _ in 0..25 {
+    var conflicts = List<Conflict>()
+    for arriving in 1..12 {
+      for _ in 0..rng.between(1, 3) {
+        (seated, disturbances) = (rng.below(arriving), rng.between(1, 2))
+        conflicts.push(
+          if rng.chance(0.5) {
+            Conflict { seated, arriving, disturbances }
+          } else {
+            Conflict { seated: arriving, arriving: seated, disturbances }
+          }
+        )
+      }
+    }
+
+    cluster = Cluster { parties: List.filled_by(12, party => party), conflicts }
+    expect counted(cluster) == count_by_subsets(cluster).map(count => nat(count))
+  }
 }
