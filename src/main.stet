@@ -16,6 +16,7 @@ import ./statement { Mistake, Statement }
 data Options {
   files: Files,  // the cabin, passengers and rules, in one file or several (- is standard input)
   summary: Bool,  // compare the rules, and leave out the odds
+  groups: Bool,  // show which group each seat is in
   exact: Bool,  // print fractions, and don't round
   effort: Effort = 1,  // allow N times the usual time and memory for scattered parties
 }
@@ -48,18 +49,21 @@ fn run(options: Options) -> Exit {
   style: report.Style = if options.exact { :exact } else { :rounded }
   io.write_stdout("{report.overview(today)}\n")
   var exit = Exit.success
-  if not options.summary {
-    for scored in scores {
-      table = report.odds_table(
-        odds.of_boarding(scored.groups, options.effort),
-        style,
-      ) catch tangle {
-        io.print_error("standup: the odds weren't counted for {report.title(scored)}")
-        exit = :odds_missing
-        report.no_odds(tangle)
-      }
+  for scored in scores {
+    var sections = List<Text>()
+    if options.groups { sections.push(report.seat_map(today.seats, scored)) }
+    if not options.summary {
+      sections.push(
+        report.odds_table(odds.of_boarding(scored.groups, options.effort), style) catch tangle {
+          io.print_error("standup: the odds weren't counted for {report.title(scored)}")
+          exit = :odds_missing
+          report.no_odds(tangle)
+        }
+      )
+    }
 
-      io.write_stdout("{report.heading(scored)}{table}\n")
+    if not sections.is_empty() {
+      io.write_stdout("{report.heading(scored)}{sections.join("\n")}\n")
     }
   }
 

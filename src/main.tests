@@ -69,6 +69,21 @@ test "--summary leaves out the odds" with scenarios {
   })
 }
 
+test "--groups shows a party together and early boarding kept" with scenarios {
+  expected = """
+    Rule: Outside in
+    Group of each seat (0 boards early, - is empty):
+      1  A:1 B:2 C:3 | D:- E:1
+      2  A:1 B:1 C:3 | D:3 E:0
+
+    """
+
+  with_tool(() => {
+    expect run_command("--groups --summary flight rules -", input: "empty 1D").stdout
+      .contains(expected)
+  })
+}
+
 test "rules that tie are all named" with scenarios {
   with_tool(() => {
     output = run_command("flight -", input: "rule One\ngroup all\nrule Two\ngroup 1-2").stdout
