@@ -1,0 +1,37 @@
+#!/bin/sh
+# Runs the built program on large flights.
+set -eu
+
+printf 'rule Random\ngroup all\nrule Outside in\ngroup window\ngroup middle\ngroup aisle\n' > rules
+
+# As many seats as the largest airliner, with families that cross rows and aisles, and a tour group
+# of 30 that is scattered among strangers.
+awk 'BEGIN {
+  print "rows 1-85 ABC|DEFG|HJK\noccupied all"
+  for (row = 1; row < 85; row += 3) print "party " row "CDE\nparty " row "JK " row + 1 "JK"
+  printf "party"
+  for (row = 3; row <= 45; row += 3) printf " %dB %dG", row, row
+  print ""
+}' > jumbo
+"$PROGRAM" jumbo rules > out
+grep -q '^850 passengers in 850 seats: 57 parties' out
+grep -q '^Best rule: Outside in' out
+
+# Every row that a boarding pass can name.
+printf 'rows 1-999 ABC|DEF\noccupied all\n' > longest
+"$PROGRAM" longest rules > out
+grep -q '^Random  *2997\.000 ' out
+grep -q '^ *5994 .* 100\.000%$' out
+
+# Every passenger is in a party that is scattered over the cabin. That's refused without trying.
+awk 'BEGIN {
+  print "rows 1-30 ABC|DEF\noccupied all"
+  for (n = 0; n < 180; n++) {
+    seat = n * 47 % 180
+    printf "%s %d%s%s", n % 3 ? "" : "party", int(seat / 6) + 1, substr("ABCDEF", seat % 6 + 1, 1), n % 3 == 2 ? "\n" : ""
+  }
+}' > scattered
+code=0
+"$PROGRAM" scattered rules > out 2> err || code=$?
+[ "$code" = 3 ]
+grep -q '^Best rule' out
