@@ -78,6 +78,6 @@ out without counting orders.
 
 Only tested:
 - The odds and both expected values. They are compared with a model that boards every possible line
-  of 300 small flights, and the counting is compared with other methods on larger sets of parties.
+  of 600 small flights, half of which mix layouts, and the counting is compared with other methods on larger sets of parties.
 - Reading the input into seats, parties and early boarders, and printing the report.
 - That a best rule is always named, and how ties are broken.

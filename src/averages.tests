@@ -22,8 +22,7 @@ test "the last of one group can block the first of the next, past a group that i
 }
 
 test "the averages are those of trying every line" {
-  for seed in 0..300 {
-    sample = model.sample(seed)
+  for sample in model.samples() {
     outcome = sample.try_every_line()
     var total = 0
     for count, lines in outcome.lines_by_disturbances { total += count * lines }

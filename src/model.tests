@@ -3,21 +3,31 @@
 
 import random
 
-// `column` is a position in the layout's text, where the aisles take up columns too.
+// `column` is a position in the text of the row's layout, where the aisles take up columns too.
 data Passenger { row: Int, column: Int, party: Int, seat_group: Int, is_early: Bool }
 
-pub type Sample { layout: Text, row_count: Int, group_count: Int, passengers: List<Passenger> }
+// `layouts` has each row's layout, by its number.
+pub type Sample { layouts: Map<Int, Text>, group_count: Int, passengers: List<Passenger> }
 
-const layouts: List<Text> = ["ABC|DEF", "ABC|", "AB|C", "A|BCD|EF", "|ABCDE|F", "ABC|DEFG|HJK"]
+const uniform_layouts: List<Text> = [
+  "ABC|DEF",
+  "ABC|",
+  "AB|C",
+  "A|BCD|EF",
+  "|ABCDE|F",
+  "ABC|DEFG|HJK",
+]
 
 // Makes a flight of up to six parties, whose members are scattered at random.
-pub fn sample(seed: Int) -> Sample {
-  var rng = random.new(u64(seed))
-  layout = layouts[rng.below(layouts.size)]
-  (row_count, group_count, party_count) = (rng.between(1, 4), rng.between(1, 3), rng.between(2, 6))
-  occupancy = if rng.chance(0.5) { 1.0 } else { 0.6 }
+fn scattered(
+  edit rng: random.Rng,
+  layouts: Map<Int, Text>,
+  group_count: Int,
+  party_count: Int,
+  occupancy: F64,
+) -> Sample {
   var passengers = List<Passenger>()
-  for row in 1..=row_count {
+  for row, layout in layouts {
     for column, mark in layout.bytes {
       if mark == '|' or not rng.chance(occupancy) { continue }
       (party, seat_group) = (rng.below(party_count), rng.between(1, group_count))
@@ -25,25 +35,77 @@ pub fn sample(seed: Int) -> Sample {
     }
   }
 
-  Sample { layout, row_count, group_count, passengers }
+  Sample { layouts, group_count, passengers }
+}
+
+fn uniform_sample(seed: Int) -> Sample {
+  var rng = random.new(u64(seed))
+  layout = uniform_layouts[rng.below(uniform_layouts.size)]
+  (row_count, group_count, party_count) = (rng.between(1, 4), rng.between(1, 3), rng.between(2, 6))
+  occupancy = if rng.chance(0.5) { 1.0 } else { 0.6 }
+  layouts = Map.of_pairs(List.filled_by(row_count, index => (index + 1, copy layout)))
+  scattered(edit rng, layouts, group_count, party_count, occupancy)
+}
+
+// Makes any layout that has a seat. The letters are shuffled, so that a letter says nothing about
+// where a seat is.
+fn any_layout(edit rng: random.Rng, aisle_count: Int) -> Text {
+  var letters = copy "ABCDEFGHIJKLMNOPQR".bytes
+  rng.shuffle(edit letters)
+  var layout = ""
+  for block in 0..=aisle_count {
+    if block > 0 { layout += "|" }
+    for _ in 0..rng.between(0, if block == 0 or block == aisle_count { 3 } else { 6 }) {
+      layout += "{Char(letters.pop() else panic("no letter is left"))}"
+    }
+  }
+
+  if layout.size == aisle_count { any_layout(edit rng, aisle_count) } else { layout }
+}
+
+// Each row has a layout of its own. The rows skip numbers, and come in any order.
+fn mixed_sample(seed: Int) -> Sample {
+  var rng = random.new(u64(seed))
+  var rows: List<Int> = [1, 2, 9, 10, 12, 14, 999]
+  rng.shuffle(edit rows)
+  aisle_count = [1, 1, 2, 2, 3][rng.below(5)]
+  var layouts = Map<Int, Text>()
+  for row in rows[..rng.between(2, 4)] { layouts[row] = any_layout(edit rng, aisle_count) }
+  (group_count, party_count) = (rng.between(1, 3), rng.between(3, 6))
+  occupancy = [1.0, 0.7, 0.4][rng.below(3)]
+  scattered(edit rng, layouts, group_count, party_count, occupancy)
+}
+
+// Returns 300 flights whose rows are all alike, and 300 that mix layouts.
+pub fn samples() -> List<Sample> {
+  List.filled_by(300, uniform_sample) + List.filled_by(300, mixed_sample)
+}
+
+fn Sample.seat_name(self, who: Passenger) -> Text {
+  "{who.row}{Char(@layouts[who.row][who.column])}"
 }
 
 // Writes a line of input, unless it would name no seats.
 fn Sample.line(self, keyword: Str, is_named: fn(Passenger) -> Bool) -> Text {
-  names = @passengers.filter(is_named).map(who => "{who.row}{Char(@layout[who.column])}")
+  names = @passengers.filter(is_named).map(who => @seat_name(who))
   if names.is_empty() { "" } else { "{keyword} {names.join(" ")}\n" }
 }
 
 // Writes the flight as the program's input.
 pub fn Sample.text(self) -> Text {
-  var text = "rows 1-{@row_count} {@layout}\n"
+  var text = @layouts.map((row, layout) => "rows {row} {layout}\n").join("")
   text += if @passengers.is_empty() {
     "occupied all\nempty all\n"
   } else {
     @line("occupied", _ => true)
   }
 
-  for party in @parties() { text += @line("party", who => who.party == party) }
+  for party in @parties() {
+    // Someone who is alone may have a party line or not.
+    if @members(party).size == 1 and party % 2 == 0 { continue }
+    text += @line("party", who => who.party == party)
+  }
+
   text += @line("early", who => who.is_early) + "rule sample\n"
   for group in 1..=@group_count { text += @line("group", who => who.seat_group == group) }
   text
@@ -62,13 +124,19 @@ fn Sample.group(self, party: Int) -> Int {
 
 // Returns the column of the nearest aisle, looking to the left first.
 fn Sample.aisle(self, who: Passenger) -> Int {
-  for steps in 1..@layout.size {
+  layout = @layouts[who.row]
+  for steps in 1..layout.size {
     for column in [who.column - steps, who.column + steps] {
-      if @layout.get(column) == '|' { return column }
+      if layout.get(column) == '|' { return column }
     }
   }
 
   panic("no aisle")
+}
+
+// An aisle runs the length of the cabin, though its column differs from row to row.
+fn Sample.aisles_to_the_left(self, who: Passenger) -> Int {
+  @layouts[who.row][..@aisle(who)].count("|")
 }
 
 fn Sample.passes(self, who: Passenger, other: Passenger) -> Bool {
@@ -86,7 +154,9 @@ fn Sample.board(self, line: [Int], edit outcome: Outcome) {
     arriving = @members(party)
     disturbances += seated.count(other => arriving.any(who => @passes(who, other)))
     is_held_up = arriving.any(who => {
-      ahead.any(other => @aisle(other) == @aisle(who) and other.row <= who.row)
+      ahead.any(
+        other => @aisles_to_the_left(other) == @aisles_to_the_left(who) and other.row <= who.row
+      )
     })
 
     if is_held_up { outcome.blockages += 1 }

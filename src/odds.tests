@@ -8,8 +8,7 @@ fn chances(text: Str) -> List<(Int, Fraction)> {
 const outside_in = "rule r\ngroup window\ngroup middle\ngroup aisle"
 
 test "the odds are those of trying every line" {
-  for seed in 0..300 {
-    sample = model.sample(seed)
+  for sample in model.samples() {
     tried = sample.try_every_line()
     var expected = List<Outcome>()
     for disturbances, lines in tried.lines_by_disturbances {
