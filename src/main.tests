@@ -1,5 +1,6 @@
 // These tests run the real main on a simulated machine.
 import server/scenarios { CommandResult, run_command }
+import ./model
 
 const passengers = """
   rows 1-2 ABC|DE
@@ -130,5 +131,52 @@ test "odds that are too hard to count are left out, and the rest is still report
     expect ran.stdout.contains("Rule: In turn\nDisturbances")
     expect ran.stdout.ends_with("Best rule: In turn\n")
     expect run_command("--summary -", input: input).exit_code == 0
+  })
+}
+
+// Writes a fraction in lowest terms, without the program's own fractions.
+fn ratio(part: Int, whole: Int) -> Text {
+  common = part.gcd(whole)
+  if common == whole { "{part / common}" } else { "{part / common}/{whole / common}" }
+}
+
+// Reads each passenger's group out of the rows of a printed seat map.
+fn printed_passes(rows: [Str]) -> Map<Text, Int> {
+  var passes = Map<Text, Int>()
+  for row in rows {
+    words = row.words().list()
+    for word in words[1..] {
+      (letter, group) = word.cut(':')
+      if (group else "").to_int() is some(number) { passes["{words[0]}{letter}"] = number }
+    }
+  }
+
+  passes
+}
+
+test "the printed groups, odds and averages are those of trying every line" with scenarios {
+  with_tool(() => {
+    for sample in model.samples() {
+      ran = run_command("--exact --groups -", input: sample.text())
+      expect ran.exit_code == 0
+      [_, seat_map, odds_table, comparison, _] =
+        ran.stdout.lines().split_where(line => line.is_empty()) else panic("{ran.stdout}")
+
+      expect printed_passes(seat_map[2..]) == sample.boarding_passes()
+
+      tried = sample.try_every_line()
+      var rows = List<Text>(), so_far = 0, total = 0
+      for count, lines in tried.lines_by_disturbances {
+        so_far += lines
+        total += count * lines
+        if lines > 0 {
+          rows.push("{count} {ratio(lines, tried.lines)} {ratio(so_far, tried.lines)}")
+        }
+      }
+
+      expect odds_table[1..].map(row => row.words().list()[..3].join(" ")) == rows
+      expect comparison[1].words().list()[1..3].join(" ")
+        == "{ratio(total, tried.lines)} {ratio(tried.blockages, tried.lines)}"
+    }
   })
 }

@@ -122,6 +122,13 @@ fn Sample.group(self, party: Int) -> Int {
     else panic("nobody")
 }
 
+// Returns each passenger's group by seat name. A group that no seat is in gets no line in the
+// input, and so no number.
+pub fn Sample.boarding_passes(self) -> Map<Text, Int> {
+  written = Set.of(@passengers.map(who => who.seat_group))
+  Map.of(@passengers, who => (@seat_name(who), written.count(group => group <= @group(who.party))))
+}
+
 // Returns the column of the nearest aisle, looking to the left first.
 fn Sample.aisle(self, who: Passenger) -> Int {
   layout = @layouts[who.row]

@@ -1,3 +1,4 @@
+import random
 import ./fixtures { groups_in }
 import ./model
 
@@ -44,4 +45,58 @@ test "a full cabin in random order disturbs nobody once in 6^60 flights" {
 
 test "an empty flight disturbs nobody" {
   expect chances("rows 1 A|B\noccupied all\nempty all\n{outside_in}") == [(0, Fraction.of(1, 1))]
+}
+
+// Makes a full-sized flight in three classes. Most parties sit together, and a few are split up.
+fn airliner(seed: Int) -> Text {
+  var rng = random.new(u64(seed))
+  var text = "", seats = List<Text>()
+  for row in 1..=24 {
+    layout = if row <= 3 { "A|DG|K" } else if row <= 8 { "AC|DEF|HK" } else { "ABC|DEFG|HJK" }
+    text += "rows {row} {layout}\n"
+    for letter in layout.chars {
+      if letter != '|' and rng.chance(0.9) { seats.push("{row}{letter}") }
+    }
+  }
+
+  text += "occupied {seats.join(" ")}\nearly {seats[rng.below(seats.size)]}\n"
+  while seats.size >= 4 {
+    var members = seats.split_off(seats.size - [1, 1, 1, 2, 2, 3][rng.below(6)])
+    if rng.chance(0.1) { members.push(seats.remove(rng.below(seats.size))) }
+    text += "party {members.join(" ")}\n"
+  }
+
+  text
+}
+
+// Returns the variance of the disturbances, from pairs of parties alone. Swapping two parties
+// changes the total by their `swing`. Their order is a fair coin, two such coins have a correlation
+// of 1/3 if they share a party, and otherwise they're independent.
+fn variance(groups: [List<Party>]) -> Fraction {
+  var twenty_fourths = 0
+  for group in groups {
+    for ours in group {
+      swings =
+        group.map(theirs => party.disturbances(ours, theirs) - party.disturbances(theirs, ours))
+      twenty_fourths += swings.sum(swing => swing * swing) + 2 * swings.sum().pow(2)
+    }
+  }
+
+  Fraction.of(twenty_fourths, 24)
+}
+
+// These have far too many lines to try. Counting linked rows as if they were independent would keep
+// the right mean, which is all that `of_boarding` checks, but not the right variance.
+test "the odds of a full-sized flight have the variance that its pairs of parties give" {
+  rule = each("group all", "group 13-24\ngroup all", "group window\ngroup all")
+  groups = groups_in("{airliner(each(0..8))}rule r\n{rule}")
+  odds = of_boarding(groups)
+  var sum = nat(0), squares = nat(0)
+  for count, weight in odds.weights {
+    sum = sum.add(weight.mul(nat(count)))
+    squares = squares.add(weight.mul(nat(count * count)))
+  }
+
+  expect Fraction(squares, odds.total())
+    == variance(groups).add(Fraction(sum.pow(2), odds.total().pow(2)))
 }
