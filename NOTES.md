@@ -12,6 +12,8 @@
 - **Which group does a party get when its seats are in several?** The earliest.
 - **Which rule is best?** The one with the fewest expected disturbances, and then the fewest
   expected blockages. The spec gives no rate of exchange between the two.
+- **Should a range have to begin and end on rows that exist?** It needn't, so `occupied 1-99` suits
+  any cabin. But a slip such as `party 3-4A`, where row 3 is the last, makes a party of one.
 
 ## Rules that must always hold
 1. A traveling party is never split between groups.
@@ -28,7 +30,10 @@
   the rest of the party sits.
 - Early boarders and their whole parties form one group, in random order like any other.
 - A `party` or `early` line that names an empty seat is refused, and so is a seat in two parties.
-- A line that names a seat that the cabin lacks is refused, unless it's a `group`.
+- A word names only the seats that the cabin has, so a range may take in missing rows, in its middle
+  or at its ends, and rows that lack one of its letters. A line is refused if one of its words names
+  no seat at all, or has a letter that none of that word's seats has. A `group` is never refused for
+  that.
 - A rule that leaves an occupied seat out of all its groups is refused, even if that passenger
   would board early or with a companion.
 - Rules are compared on exact values, so two that print alike when rounded may not tie.

@@ -58,6 +58,50 @@ test "mistakes in the passengers" {
     == "f:4: 1B is already in another party"
 }
 
+// There is no row 3, and only row 4 has a B.
+const gapped_cabin = "rows 1-2 A|C; rows 4 AB|C"
+const gapped_seats: List<Text> = ["1A", "1C", "2A", "2C", "4A", "4B", "4C"]
+
+test "a range names the seats that the cabin has in it, and needs one for each of its letters" {
+  for first in 1..=6 {
+    for last in first..=6 {
+      for letters in ["", "A", "B", "AB", "AD"] {
+        word = "{first}-{last}{letters}"
+        named = gapped_seats.filter(name => {
+          first <= Int(name[0] - '0') <= last and (letters.is_empty() or letters.has(name[1]))
+        })
+
+        if named.is_empty() or letters.bytes.any(letter => named.all(name => name[1] != letter)) {
+          for keyword in ["occupied", "empty", "party", "early"] {
+            expect mistake_in("{gapped_cabin}; occupied all; {keyword} 1A {word}")
+              == "f:4: {word} names a seat that isn't in the cabin"
+          }
+
+          continue
+        }
+
+        start = "{gapped_cabin}; occupied all"
+        expect parties_in("{gapped_cabin}; occupied {word}") == named.join(" ")
+        expect parties_in("{start}; empty {word}")
+          == gapped_seats.filter(name => not named.has(name)).join(" ")
+        expect parties_in("{start}; party {word}").words().has(named.join("+"))
+        expect parties_in("{start}; early {word}")
+          == gapped_seats.map(name => if named.has(name) { "{name}*" } else { name }).join(" ")
+      }
+    }
+  }
+}
+
+test "a range may span a missing row, or run past the last" {
+  expect parties_in("rows 12 A|; rows 14 A|; occupied all; party 12-14A") == "12A+14A"
+  expect parties_in("rows 1-3 A|; occupied all; party 3-4A") == "1A 2A 3A"
+}
+
+test "a group may name seats that the cabin lacks" {
+  expect mistake_in("{gapped_cabin}; occupied all; rule r; group 3 1B 5-6 D; group all")
+    == "no mistake"
+}
+
 test "mistakes in the rules" {
   start = "rows 1 A|BC; occupied all"
   expect mistake_in(start) == "there is no rule to try: add a rule line, and its group lines"

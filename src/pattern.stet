@@ -14,7 +14,7 @@ pub fn Pattern.matches(self, seat: Seat) -> Bool {
 }
 
 // Returns true if the pattern matches a seat, and so does each of its letters. One that doesn't is
-// probably a slip of the keyboard.
+// probably a slip of the keyboard. A range may take in rows that are missing, such as row 13.
 pub fn Pattern.is_found_in(self, seats: [Seat]) -> Bool {
   seats.any(seat => @matches(seat))
     and @letters.all(letter => seats.any(seat => seat.letter == letter and @matches(seat)))
