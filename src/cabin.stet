@@ -37,6 +37,13 @@ fn Seat.is_entered_from_left(self) -> Bool {
 
 // Returns the number of the aisle that leads to this seat.
 pub fn Seat.aisle(self) -> Int {
+  // It's beside the block, and no farther than the block's other aisle, if there is one.
+  claim match @block.wall {
+    :left => result == @block.number
+    :right => result == @block.number - 1
+    :neither => result == @block.number - Int(@place <= @block.size - 1 - @place)
+  }
+
   if @is_entered_from_left() { @block.number - 1 } else { @block.number }
 }
 
@@ -54,19 +61,24 @@ pub fn Seat.position(self) -> Position {
   if is_by_wall or @depth() == 2 { :window } else if @depth() == 1 { :middle } else { :aisle }
 }
 
+// Whether this seat is on the shortest walk from an aisle to `target`. It's worked out from the
+// places alone, and not from the helpers that the code uses.
+pub spec fn Seat.lies_before(self, target: Seat) -> Bool {
+  (on_left, on_right) = (target.place, target.block.size - 1 - target.place)
+  @row == target.row and @block == target.block and match target.block.wall {
+    :left => @place > target.place
+    :right => @place < target.place
+    :neither => if on_left <= on_right { @place < target.place } else { @place > target.place }
+  }
+}
+
 // Returns true if someone in this seat has to get up to let a passenger reach `target`.
 pub fn Seat.is_in_way_of(self, target: Seat) -> Bool {
   // Nobody is in the way of a seat in another row, or across an aisle.
   claim if result { @row == target.row and @block.number == target.block.number }
 
-  // Beside a wall, those in the way are exactly those who are farther from it.
-  claim if @row == target.row and @block == target.block {
-    match @block.wall {
-      :left => result == (@place > target.place)
-      :right => result == (@place < target.place)
-      :neither => true
-    }
-  }
+  // Those in the way are exactly those between the target and its nearest aisle.
+  claim result == @lies_before(target)
 
   // Only an aisle is in the way of a middle, and nothing is in the way of an aisle.
   claim if result { Int(target.position()) < Int(@position()) }
@@ -84,8 +96,24 @@ pub table LayoutError | message: Str {
   too_far_from_aisle  | "no seat may be more than two seats from an aisle"
 }
 
+spec fn Seat.is_drawn_in(self, blocks: [[u8]]) -> Bool {
+  number = @block.number
+  number < blocks.size
+    and blocks[number].size == @block.size
+    and blocks[number][@place] == @letter
+    and (@block.wall is :left) == (number == 0)
+    and (@block.wall is :right) == (number == blocks.size - 1)
+}
+
 // Returns the seats of a row from left to right, given a layout such as "ABC|DEF".
 pub fn seats_in_row(row: Row, layout: Str) -> List<Seat> {
+  // A seat's block and place are where its letter stands among the layout's aisles.
+  claim if succeeds {
+    every seat in result {
+      seat.row == row and seat.is_drawn_in(layout.bytes.parts('|'))
+    }
+  }
+
   blocks = layout.split('|').list()
   if blocks.size < 2 { fail LayoutError.no_aisle }
 

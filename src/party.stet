@@ -6,10 +6,18 @@ import ./cabin { Seat }
 // order, so its members neither disturb nor block each other.
 pub data Party { seats: List<Seat>, needs_early_boarding: Bool = false } where seats.size > 0
 
+// The members of `seated` who sit between an aisle and a seat of `arriving`.
+pub spec fn in_the_way(seated: Party, arriving: Party) -> Int {
+  claim 0 <= result <= seated.seats.size
+
+  seated.seats.count(seat => arriving.seats.any(target => seat.lies_before(target)))
+}
+
 // Returns how many members of `seated` get up if `arriving` boards after them. Each gets up once,
 // however many of the newcomers go past.
 pub fn disturbances(seated: Party, arriving: Party) -> Int {
   claim 0 <= result <= seated.seats.size
+  claim result == in_the_way(seated, arriving)
 
   // Nobody is disturbed by passengers who are all across an aisle, or in other rows.
   claim result <= seated.seats.count(seat => {
