@@ -2,40 +2,89 @@
 
 import big { Nat }
 
-// A fraction is always in lowest terms, so `==` compares values.
+// A fraction is kept in lowest terms. No proof relies on that, since `gcd` is only tested.
 pub type Fraction { numerator: Nat, denominator: Nat } where not denominator.is_zero()
 
 pub Fraction is Equal
 
-pub fn nat(number: Size) -> Nat { Nat.from_u64(u64(number)) }
+// Whether the fraction has the value `part` / `whole`.
+pub spec fn Fraction.is_ratio(self, part: Int, whole: Int) -> Bool {
+  whole > 0 and @numerator.value() * whole == part * @denominator.value()
+}
+
+// Returns a number that is below 0, 0 or above 0, as this is less than, equal to or more than
+// `other`.
+pub spec fn Fraction.versus(self, other: Fraction) -> Int {
+  @numerator.value() * other.denominator.value() - other.numerator.value() * @denominator.value()
+}
+
+pub fn nat(number: Size) -> Nat {
+  claim result.value() == number
+
+  Nat.from_u64(u64(number))
+}
 
 // Divides, and rounds down.
-pub fn quotient(dividend: Nat, divisor: Nat) -> Nat {
+fn quotient(dividend: Nat, divisor: Nat) -> Nat {
   (dividend.div_rem(divisor) else panic("a division by zero")).quotient
 }
 
+// Divides by a factor that `gcd` found, and checks that it is one.
+pub fn without_factor(number: Nat, factor: Nat) -> Nat {
+  claim factor.value() > 0 and result.value() * factor.value() == number.value()
+
+  division = number.div_rem(factor) else panic("a division by zero")
+  if not division.remainder.is_zero() { panic("the number doesn't have this factor") }
+  division.quotient
+}
+
 pub fn Fraction.new(numerator: Nat, denominator: Nat) -> Fraction {
+  claim result.is_ratio(numerator.value(), denominator.value())
+
   common = numerator.gcd(denominator)
-  Fraction { numerator: quotient(numerator, common), denominator: quotient(denominator, common) }
+  Fraction {
+    numerator: without_factor(numerator, common),
+    denominator: without_factor(denominator, common),
+  }
 }
 
 pub fn Fraction.of(numerator: Size, denominator: Size) -> Fraction {
+  claim result.is_ratio(numerator, denominator)
+
   Fraction(nat(numerator), nat(denominator))
 }
 
 pub fn Fraction.add(self, other: Fraction) -> Fraction {
+  claim result.is_sum_of(self, other)
+
   Fraction(
     @numerator.mul(other.denominator).add(other.numerator.mul(@denominator)),
     @denominator.mul(other.denominator),
   )
 }
 
+pub spec fn Fraction.is_sum_of(self, left: Fraction, right: Fraction) -> Bool {
+  @is_ratio(
+    left.numerator.value() * right.denominator.value()
+      + right.numerator.value() * left.denominator.value(),
+    left.denominator.value() * right.denominator.value(),
+  )
+}
+
 pub fn Fraction.is_less_than(self, other: Fraction) -> Bool {
-  claim result
-    == (@numerator.value() * other.denominator.value()
-      < other.numerator.value() * @denominator.value())
+  claim result == (@versus(other) < 0)
 
   @numerator.mul(other.denominator).compare(other.numerator.mul(@denominator)) < 0
+}
+
+// Comparisons can be chained: a <= b <= c gives a <= c, and a < c if either step is strict.
+pub proof fn order_is_transitive(a: Fraction, b: Fraction, c: Fraction) {
+  require a.versus(b) <= 0, b.versus(c) <= 0
+  claim a.versus(c) <= 0
+  claim if a.versus(b) < 0 or b.versus(c) < 0 { a.versus(c) < 0 }
+
+  prove a.versus(c) * b.denominator.value()
+    == a.versus(b) * c.denominator.value() + b.versus(c) * a.denominator.value()
 }
 
 // Writes "3/4", or "3" for a whole number.

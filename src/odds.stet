@@ -22,7 +22,7 @@ fn Odds.certain(disturbances: Size) -> Odds {
 fn Odds.of_orders(orders: [Nat]) -> Odds {
   var common = nat(0)
   for count in orders { common = common.gcd(count) }
-  Odds { weights: orders.map(count => fraction.quotient(count, common)) }
+  Odds { weights: orders.map(count => fraction.without_factor(count, common)) }
 }
 
 // Returns the odds of the sum of two independent numbers of disturbances.
