@@ -96,6 +96,10 @@ pub table LayoutError | message: Str {
   too_far_from_aisle  | "no seat may be more than two seats from an aisle"
 }
 
+pub spec fn has_no_repeats(seats: [Seat]) -> Bool {
+  every seat: Seat { seats.count_of(seat) <= 1 }
+}
+
 spec fn Seat.is_drawn_in(self, blocks: [[u8]]) -> Bool {
   number = @block.number
   number < blocks.size
@@ -113,6 +117,8 @@ pub fn seats_in_row(row: Row, layout: Str) -> List<Seat> {
       seat.row == row and seat.is_drawn_in(layout.bytes.parts('|'))
     }
   }
+
+  claim if succeeds { has_no_repeats(result) }
 
   blocks = layout.split('|').list()
   if blocks.size < 2 { fail LayoutError.no_aisle }

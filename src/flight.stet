@@ -11,13 +11,64 @@ pub data Flight { seats: List<Seat>, parties: List<Party>, rules: List<Rule> }
 
 pub fn Flight.passenger_count(self) -> Int { @parties.sum(party => party.seats.size) }
 
+// Whether some line with this keyword names the seat.
+pub spec fn is_listed(statements: [Statement], keyword: Keyword, seat: Seat) -> Bool {
+  any statement in statements { statement.keyword == keyword and statement.names(seat) }
+}
+
+pub spec fn is_occupied(statements: [Statement], seats: [Seat], seat: Seat) -> Bool {
+  seats.has(seat)
+    and is_listed(statements, :occupied, seat)
+    and not is_listed(statements, :empty, seat)
+}
+
+pub spec fn times_in(parties: [Party], seat: Seat) -> Int {
+  parties.sum(party => party.seats.count_of(seat))
+}
+
+// Each passenger is in exactly one party, once, and nobody else is in any.
+pub spec fn hold_everyone_once(parties: [Party], statements: [Statement], seats: [Seat]) -> Bool {
+  every seat: Seat {
+    times_in(parties, seat) == Int(is_occupied(statements, seats, seat))
+  }
+}
+
+// Each `party` line makes a party of just the seats that it names, and the rest travel alone.
+pub spec fn follow_party_lines(parties: [Party], statements: [Statement], seats: [Seat]) -> Bool {
+  (every statement in statements {
+    if statement.keyword is :party {
+      any party in parties { party.seats == seats.filter(seat => statement.names(seat)) }
+    }
+  })
+    and every party in parties {
+      party.seats.size == 1 or any statement in statements {
+        statement.keyword is :party and party.seats == seats.filter(seat => statement.names(seat))
+      }
+    }
+}
+
+// A party is marked for early boarding just when an `early` line names one of its members, and
+// every seat that such a line names has a passenger.
+pub spec fn follow_early_lines(parties: [Party], statements: [Statement], seats: [Seat]) -> Bool {
+  (every party in parties {
+    party.needs_early_boarding == party.seats.any(seat => is_listed(statements, :early, seat))
+  })
+    and every seat in seats {
+      if is_listed(statements, :early, seat) { is_occupied(statements, seats, seat) }
+    }
+}
+
 fn with_keyword(statements: [Statement], keyword: Keyword) -> List<Statement> {
   statements.filter(statement => statement.keyword == keyword)
 }
 
 fn read_cabin(statements: [Statement]) -> List<Seat> {
+  claim if succeeds { cabin.has_no_repeats(result) }
+
   var seats = List<Seat>(), rows_seen = Set<Int>(), aisle_count: Int? = none
   for statement in with_keyword(statements, :rows) {
+    invariant cabin.has_no_repeats(seats) and every seat in seats { rows_seen.has(seat.row) }
+
     [numbers, layout] = statement.words
       else fail statement.mistake("expected rows and their layout, as in: rows 1-30 ABC|DEF")
 
@@ -26,6 +77,8 @@ fn read_cabin(statements: [Statement]) -> List<Seat> {
     )
 
     for row in rows.first..=rows.last {
+      invariant cabin.has_no_repeats(seats) and every seat in seats { rows_seen.has(seat.row) }
+
       if rows_seen.has(row) { fail statement.mistake("row {row} is already in the cabin") }
       rows_seen.add(row)
       seats.append(cabin.seats_in_row(row, layout) catch e { fail statement.mistake(e.message) })
@@ -46,6 +99,8 @@ fn read_cabin(statements: [Statement]) -> List<Seat> {
 }
 
 fn seats_named(statement: Statement, seats: [Seat]) -> List<Seat> {
+  claim if succeeds { result == seats.filter(seat => statement.names(seat)) }
+
   patterns = statement.patterns()
   if patterns.find_where(pattern => not pattern.is_found_in(seats)) is some(index) {
     fail statement.mistake("{statement.words[index]} names a seat that isn't in the cabin")
@@ -54,18 +109,44 @@ fn seats_named(statement: Statement, seats: [Seat]) -> List<Seat> {
   seats.filter(seat => patterns.any(pattern => pattern.matches(seat)))
 }
 
+// Returns the seats that the lines with this keyword name.
+fn seats_listed(statements: [Statement], keyword: Keyword, seats: [Seat]) -> Set<Seat> {
+  claim if succeeds {
+    every seat: Seat {
+      result.has(seat) == (seats.has(seat) and is_listed(statements, keyword, seat))
+    }
+  }
+
+  var listed = Set<Seat>()
+  for at, statement in statements {
+    invariant every seat: Seat {
+      listed.has(seat) == (seats.has(seat) and is_listed(statements[..at], keyword, seat))
+    }
+
+    if statement.keyword == keyword { listed.extend(seats_named(statement, seats)) }
+  }
+
+  listed
+}
+
 fn read_occupied(statements: [Statement], seats: [Seat]) -> Set<Seat> {
-  listings = with_keyword(statements, :occupied)
-  if listings.is_empty() {
+  claim if succeeds {
+    every seat: Seat { result.has(seat) == is_occupied(statements, seats, seat) }
+  }
+
+  if with_keyword(statements, :occupied).is_empty() {
     fail Mistake { message: "nobody is aboard: add a line such as: occupied all" }
   }
 
-  occupied = listings.flat_map(statement => seats_named(statement, seats))
-  empty = with_keyword(statements, :empty).flat_map(statement => seats_named(statement, seats))
-  Set.of(occupied).difference(Set.of(empty))
+  seats_listed(statements, :occupied, seats).difference(seats_listed(statements, :empty, seats))
 }
 
 fn passengers_named(statement: Statement, seats: [Seat], occupied: Set<Seat>) -> List<Seat> {
+  claim if succeeds { result == seats.filter(seat => statement.names(seat)) }
+  claim if succeeds {
+    every seat in result { occupied.has(seat) }
+  }
+
   named = seats_named(statement, seats)
   if named.first_where(seat => not occupied.has(seat)) is some(seat) {
     fail statement.mistake("{seat.name()} isn't occupied")
@@ -74,32 +155,96 @@ fn passengers_named(statement: Statement, seats: [Seat], occupied: Set<Seat>) ->
   named
 }
 
-fn read_parties(statements: [Statement], seats: [Seat]) -> List<Party> {
-  occupied = read_occupied(statements, seats)
+// Makes a party for each `party` line, and one for each passenger who is left.
+fn form_parties(statements: [Statement], seats: [Seat], occupied: Set<Seat>) -> List<Party> {
+  proved require cabin.has_no_repeats(seats), every seat in occupied { seats.has(seat) }
+  claim if succeeds {
+    every seat: Seat { times_in(result, seat) == Int(occupied.has(seat)) }
+  }
+
+  claim if succeeds { follow_party_lines(result, statements, seats) }
+
   var parties = List<Party>(), accompanied = Set<Seat>()
-  for statement in with_keyword(statements, :party) {
+  for at, statement in statements {
+    invariant every seat: Seat { times_in(parties, seat) == Int(accompanied.has(seat)) }
+    invariant every seat in accompanied { occupied.has(seat) }
+    invariant follow_party_lines(parties, statements[..at], seats)
+
+    if statement.keyword is not :party { continue }
     members = passengers_named(statement, seats, occupied)
     if members.first_where(seat => accompanied.has(seat)) is some(seat) {
       fail statement.mistake("{seat.name()} is already in another party")
     }
 
+    prove every seat: Seat { members.count_of(seat) == Int(members.has(seat)) }
     accompanied.extend(members)
     parties.push(Party { seats: members })
   }
 
-  for seat in seats {
+  for at, seat in seats {
+    invariant every other: Seat {
+      times_in(parties, other)
+        == if accompanied.has(other) {
+          1
+        } else if occupied.has(other) {
+          seats[..at].count_of(other)
+        } else {
+          0
+        }
+    }
+
+    invariant follow_party_lines(parties, statements, seats)
+
     if occupied.has(seat) and not accompanied.has(seat) { parties.push(Party { seats: [seat] }) }
   }
 
-  early = Set.of(
-    with_keyword(statements, :early)
-      .flat_map(statement => passengers_named(statement, seats, occupied))
-  )
+  parties
+}
 
-  for edit party in parties {
-    party.needs_early_boarding = party.seats.any(seat => early.has(seat))
+fn read_early(statements: [Statement], seats: [Seat], occupied: Set<Seat>) -> Set<Seat> {
+  claim if succeeds {
+    every seat in seats { result.has(seat) == is_listed(statements, :early, seat) }
   }
 
+  claim if succeeds {
+    every seat in result { occupied.has(seat) }
+  }
+
+  var early = Set<Seat>()
+  for at, statement in statements {
+    invariant every seat in seats { early.has(seat) == is_listed(statements[..at], :early, seat) }
+
+    if statement.keyword is :early { early.extend(passengers_named(statement, seats, occupied)) }
+  }
+
+  early
+}
+
+fn read_parties(statements: [Statement], seats: [Seat]) -> List<Party> {
+  proved require cabin.has_no_repeats(seats)
+  claim if succeeds { hold_everyone_once(result, statements, seats) }
+  claim if succeeds { follow_party_lines(result, statements, seats) }
+  claim if succeeds { follow_early_lines(result, statements, seats) }
+
+  occupied = read_occupied(statements, seats)
+  unmarked = form_parties(statements, seats, occupied)
+  early = read_early(statements, seats, occupied)
+  parties = unmarked.map(party => {
+    Party { seats: party.seats, needs_early_boarding: party.seats.any(seat => early.has(seat)) }
+  })
+
+  prove every seat: Seat { times_in(parties, seat) == times_in(unmarked, seat) }
+  prove every party in unmarked {
+    every seat in party.seats { times_in(unmarked, seat) > 0 }
+  }
+
+  prove every party in parties {
+    every seat in party.seats { seats.has(seat) }
+  }
+
+  prove hold_everyone_once(parties, statements, seats)
+  prove follow_party_lines(parties, statements, seats)
+  prove follow_early_lines(parties, statements, seats)
   parties.sorted_by(party => party.seats[0].row)
 }
 
@@ -141,6 +286,10 @@ fn read_rules(statements: [Statement], parties: [Party]) -> List<Rule> {
 
 // The statements may come in any order, except that a rule's groups follow it.
 pub fn assemble(statements: [Statement]) -> Flight {
+  claim if succeeds { hold_everyone_once(result.parties, statements, result.seats) }
+  claim if succeeds { follow_party_lines(result.parties, statements, result.seats) }
+  claim if succeeds { follow_early_lines(result.parties, statements, result.seats) }
+
   seats = read_cabin(statements)
   parties = read_parties(statements, seats)
   rules = read_rules(statements, parties)

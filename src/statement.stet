@@ -1,5 +1,6 @@
 // Splits input files into statements: a keyword and its words, one to a line.
 
+import ./cabin { Seat }
 import ./pattern { Pattern }
 
 pub type Keyword = rows | occupied | empty | party | early | rule | group
@@ -13,8 +14,17 @@ pub fn Statement.mistake(self, message: Str) -> Mistake {
   Mistake { message: "{@file}:{@line}: {message}" }
 }
 
+// Whether one of the statement's words is a pattern that matches the seat.
+pub spec fn Statement.names(self, seat: Seat) -> Bool {
+  any word in @words { pattern.parse(word) is some(parsed) and parsed.matches(seat) }
+}
+
 // Reads the statement's words as seat patterns.
 pub fn Statement.patterns(self) -> List<Pattern> {
+  claim if succeeds {
+    every seat: Seat { result.any(pattern => pattern.matches(seat)) == @names(seat) }
+  }
+
   if @words.is_empty() { fail @mistake("{@keyword.name} needs some seats") }
   @words.map(word => {
     pattern.parse(word) else fail @mistake(
