@@ -1,30 +1,49 @@
 // Expected disturbances and blockages. An expectation is a sum over pairs of parties, however the
 // pairs depend on each other, so no orders have to be counted.
 
+part proofs/averages
+
 import ./fraction { Fraction }
-import ./party { Party }
+import ./lines { disturbances_in, every_line, factorial, lines_from }
+import ./party { Party, in_the_way }
 
 // Adds up `cost` over every choice of a first and a second party from the same group.
 fn sum_within(group: [Party], cost: fn(Party, Party) -> Int) -> Int {
+  claim result == within(group, cost)
+
   var total = 0
   for second in 0..group.size {
+    invariant total == within(group[..second], cost)
+
     for first in 0..second {
+      invariant total
+        == within(group[..second], cost) + both_ways(group[second], group[..first], cost)
+
       total += cost(group[first], group[second]) + cost(group[second], group[first])
     }
+
+    proof take_one_out(group[..second + 1], second, cost)
+    prove group[..second + 1].without(second) == group[..second]
   }
 
   total
 }
 
 fn sum_between(earlier: [Party], later: [Party], cost: fn(Party, Party) -> Int) -> Int {
+  claim result == between(earlier, later, cost)
+
   earlier.sum(first => later.sum(second => cost(first, second)))
 }
 
 // Returns the disturbances of one group by a later one, which no order within them can change.
 pub fn disturbances_between(groups: [List<Party>]) -> Int {
+  claim result == fixed_disturbances(groups)
+
   var total = 0
-  for index, later in groups {
-    total += groups[..index].sum(earlier => sum_between(earlier, later, party.disturbances))
+  for index, earlier in groups {
+    invariant total + fixed_disturbances(groups[index..]) == fixed_disturbances(groups)
+
+    total += groups[index + 1..].sum(later => sum_between(earlier, later, party.disturbances))
   }
 
   total
@@ -32,7 +51,13 @@ pub fn disturbances_between(groups: [List<Party>]) -> Int {
 
 // Of two parties in a group, each is first in half of the lines.
 pub fn disturbances(groups: [List<Party>]) -> Fraction {
+  // This is the exact mean over every possible line.
+  claim result.is_ratio(every_line(groups).sum(disturbances_in), every_line(groups).size)
+
   halves = groups.sum(group => sum_within(group, party.disturbances))
+  prove halves == groups.sum(group => within(group, in_the_way))
+  proof total_disturbances([], groups)
+  proof lines.there_is_a_line(groups)
   Fraction.of(2 * disturbances_between(groups) + halves, 2)
 }
 
