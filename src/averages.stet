@@ -4,7 +4,7 @@
 part proofs/averages
 
 import ./fraction { Fraction }
-import ./lines { disturbances_in, every_line, factorial, lines_from }
+import ./lines { blockages_in, disturbances_in, every_line, factorial, lines_from }
 import ./party { Party, in_the_way }
 
 // Adds up `cost` over every choice of a first and a second party from the same group.
@@ -62,18 +62,42 @@ pub fn disturbances(groups: [List<Party>]) -> Fraction {
 }
 
 fn blockage(ahead: Party, next: Party) -> Int {
+  claim result == held_up(ahead, next)
+
   if party.blocks(ahead, next) { 1 } else { 0 }
 }
 
+// Returns the blockages that a group's parties are expected to cause, if `next` boards after it.
+//
 // In a group of n parties, one is right behind another in 1/n of the lines. It's also at the head
 // of the group, or at its tail, in 1/n of them.
+fn blockages_by(group: [Party], next: [Party]) -> Fraction {
+  require not group.is_empty()
+  claim is_caused_by(result, group, next)
+
+  inside = sum_within(group, blockage)
+  prove inside == within(group, held_up)
+  if next.is_empty() { return Fraction.of(inside, group.size) }
+  prove between(group, next, blockage) == between(group, next, held_up)
+  Fraction.of(inside * next.size + sum_between(group, next, blockage), group.size * next.size)
+}
+
 pub fn blockages(groups: [List<Party>]) -> Fraction {
-  called = groups.filter(group => not group.is_empty())
-  var total = Fraction.of(0, 1)
-  for index, group in called {
-    total = total.add(Fraction.of(sum_within(group, blockage), group.size))
-    next = called.get(index + 1) else break
-    total = total.add(Fraction.of(sum_between(group, next, blockage), group.size * next.size))
+  // This is the exact mean over every possible line.
+  claim result.is_ratio(every_line(groups).sum(blockages_in), every_line(groups).size)
+
+  var total = Fraction.of(0, 1), next: [Party] = []
+  for index, group in reverse groups {
+    invariant is_mean_of_blockages(total, groups[index..])
+    invariant next == first_called(groups[index..])
+
+    prove every_line(groups[index..]) == lines_from(group, groups[index + 1..])
+    if group.is_empty() { continue }
+    caused = blockages_by(group, next)
+    sum = total.add(caused)
+    proof put_group_ahead(group, groups[index + 1..], total, caused, sum)
+    total = sum
+    next = group
   }
 
   total

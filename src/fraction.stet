@@ -77,6 +77,35 @@ pub fn Fraction.is_less_than(self, other: Fraction) -> Bool {
   @numerator.mul(other.denominator).compare(other.numerator.mul(@denominator)) < 0
 }
 
+// A fraction that equals one ratio equals any other of the same value.
+pub proof fn same_ratio(value: Fraction, part: Int, whole: Int, new_part: Int, new_whole: Int) {
+  require value.is_ratio(part, whole), new_whole > 0, part * new_whole == new_part * whole
+  claim value.is_ratio(new_part, new_whole)
+
+  (top, bottom) = (value.numerator.value(), value.denominator.value())
+  prove (top * new_whole - new_part * bottom) * whole == 0
+}
+
+pub proof fn parts_add_up(
+  sum: Fraction,
+  a: Fraction,
+  b: Fraction,
+  a_part: Int,
+  b_part: Int,
+  whole: Int,
+) {
+  require sum.is_sum_of(a, b), a.is_ratio(a_part, whole), b.is_ratio(b_part, whole)
+  claim sum.is_ratio(a_part + b_part, whole)
+
+  same_ratio(
+    sum,
+    a.numerator.value() * b.denominator.value() + b.numerator.value() * a.denominator.value(),
+    a.denominator.value() * b.denominator.value(),
+    a_part + b_part,
+    whole,
+  )
+}
+
 // Comparisons can be chained: a <= b <= c gives a <= c, and a < c if either step is strict.
 pub proof fn order_is_transitive(a: Fraction, b: Fraction, c: Fraction) {
   require a.versus(b) <= 0, b.versus(c) <= 0

@@ -31,6 +31,12 @@ pub spec fn disturbances_in(line: [Party]) -> Int {
   line[1..].sum(arriving => party.in_the_way(line[0], arriving)) + disturbances_in(line[1..])
 }
 
+// Each party may hold up the one right behind it.
+pub spec fn blockages_in(line: [Party]) -> Int {
+  if line.size < 2 { return 0 }
+  Int(party.holds_up(line[0], line[1])) + blockages_in(line[1..])
+}
+
 pub spec fn factorial(n: Int) -> Int {
   claim result > 0
 

@@ -27,10 +27,19 @@ pub fn disturbances(seated: Party, arriving: Party) -> Int {
   seated.seats.count(seat => arriving.seats.any(target => seat.is_in_way_of(target)))
 }
 
+// Whether `ahead` stands in an aisle at or before a row that `next` needs that aisle to reach.
+pub spec fn holds_up(ahead: Party, next: Party) -> Bool {
+  any target in next.seats {
+    any stop in ahead.seats { stop.aisle() == target.aisle() and stop.row <= target.row }
+  }
+}
+
 // Returns true if `ahead`, while it stands at its rows, holds up the party that is next in line.
 // The door is at the front, so that happens when someone needs to reach or pass one of those rows
 // by the same aisle.
 pub fn blocks(ahead: Party, next: Party) -> Bool {
+  claim result == holds_up(ahead, next)
+
   ahead.seats.any(stop => {
     next.seats.any(target => target.aisle() == stop.aisle() and target.row >= stop.row)
   })
