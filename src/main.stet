@@ -44,6 +44,27 @@ fn read_statements(files: [cli.FileOrDash]) -> List<Statement> {
 }
 
 fn run(options: Options) -> Exit {
+  // The report is given the scores of the flight that was read, and the odds of the same groups.
+  claim before report.comparison(compared, _) {
+    last flight.assemble(_) returned assembled and score.are_for(compared, assembled)
+  }
+
+  claim before report.seat_map(seats, drawn) {
+    last flight.assemble(_) returned assembled
+      and seats == assembled.seats
+      and any rule in assembled.rules { drawn.is_for(rule, assembled.parties) }
+  }
+
+  claim before report.odds_table(shown, _) {
+    last odds.of_boarding(_, _) returned counted and shown == counted
+  }
+
+  claim before report.heading(named) {
+    if not options.summary and last odds.of_boarding(groups, _) returned _ {
+      groups == named.groups
+    }
+  }
+
   today = flight.assemble(read_statements(options.files))
   scores = score.score_rules(today)
   style: report.Style = if options.exact { :exact } else { :rounded }

@@ -39,17 +39,13 @@ pub fn heading(score: Score) -> Text { "Rule: {title(score)}\n" }
 
 // Draws the cabin with the group number on each passenger's boarding pass.
 pub fn seat_map(seats: [Seat], score: Score) -> Text {
-  var group_by_seat = Map<Seat, Int>()
-  for number, group in score.groups {
-    for seat in group.flat_map(party => party.seats) { group_by_seat[seat] = number }
-  }
-
+  passes = score.passes()
   var text = "Group of each seat (0 boards early, - is empty):\n"
   for row in seats.chunks_by(seat => seat.row) {
     text += "{row[0].row}".pad_start(3) + " "
     var block = 0
     for seat in row {
-      group = if group_by_seat.get(seat) is some(number) { "{number}" } else { "-" }
+      group = if passes.get(seat) is some(number) { "{number}" } else { "-" }
       text += " |".repeat(seat.block.number - block) + " {Char(seat.letter)}:{group}"
       block = seat.block.number
     }

@@ -14,6 +14,11 @@ pub const early_group = 0
 // Returns the first group that names the seat. A seat that none names would board after them all.
 fn Rule.group_of_seat(self, seat: Seat) -> Int {
   claim 1 <= result <= @groups.size + 1
+  claim every earlier in 0..result - 1 {
+    not @groups[earlier].any(pattern => pattern.matches(seat))
+  }
+
+  claim result > @groups.size or @groups[result - 1].any(pattern => pattern.matches(seat))
 
   1 + (@groups.find_where(group => group.any(pattern => pattern.matches(seat))) else @groups.size)
 }
@@ -35,15 +40,17 @@ pub fn Rule.group_of(self, party: Party) -> Int {
   @group_of_seat(first_called)
 }
 
-// Returns the parties in each group, by its number. Some groups may be empty.
-pub fn Rule.call_groups(self, parties: [Party]) -> List<List<Party>> {
-  claim result.size == @groups.size + 2
-
-  // Each party boards whole, in its own group and in no other.
-  claim every number, group in result {
+// Whether each of the groups has the parties whose number it is, and no others.
+pub spec fn Rule.sorts_into(self, parties: [Party], groups: [List<Party>]) -> Bool {
+  groups.size == @groups.size + 2 and every number, group in groups {
     group == parties.filter(party => @group_of(party) == number)
   }
+}
 
+// Returns the parties in each group, by its number. Some groups may be empty.
+pub fn Rule.call_groups(self, parties: [Party]) -> List<List<Party>> {
+  // Each party boards whole, in its own group and in no other.
+  claim @sorts_into(parties, result)
   claim every party in parties { result[@group_of(party)].has(party) }
 
   // Those who need early boarding are in the first group to board, and nobody else is.

@@ -1,9 +1,13 @@
 // How each rule does on a flight, and which does best.
 
 import ./averages
+import ./cabin { Seat }
 import ./flight { Flight }
 import ./fraction { Fraction }
+import ./lines { blockages_in, disturbances_in, every_line }
 import ./party { Party }
+import ./rule { Rule }
+import ./statement { Statement }
 
 // `groups` holds the parties by group number, and the two fractions are expected values.
 pub data Score {
@@ -13,7 +17,23 @@ pub data Score {
   blockages: Fraction,
 }
 
+// Whether the score has this rule's name and groups, and the means over every line of those groups.
+pub spec fn Score.is_for(self, rule: Rule, parties: [Party]) -> Bool {
+  possible = every_line(@groups)
+  @name == rule.name
+    and rule.sorts_into(parties, @groups)
+    and @disturbances.is_ratio(possible.sum(disturbances_in), possible.size)
+    and @blockages.is_ratio(possible.sum(blockages_in), possible.size)
+}
+
+pub spec fn are_for(scores: [Score], flight: Flight) -> Bool {
+  scores.size == flight.rules.size
+    and every index, score in scores { score.is_for(flight.rules[index], flight.parties) }
+}
+
 pub fn score_rules(flight: Flight) -> List<Score> {
+  claim are_for(result, flight)
+
   flight.rules.map(rule => {
     groups = rule.call_groups(flight.parties)
     Score {
@@ -23,6 +43,126 @@ pub fn score_rules(flight: Flight) -> List<Score> {
       blockages: averages.blockages(groups),
     }
   })
+}
+
+spec fn is_in(group: [Party], seat: Seat) -> Bool {
+  any party in group { party.seats.has(seat) }
+}
+
+// Whether each passenger has a pass, with the number of a group that they're in.
+spec fn are_passes_for(passes: Map<Seat, Int>, groups: [List<Party>]) -> Bool {
+  (every seat, number in passes { 0 <= number < groups.size and is_in(groups[number], seat) })
+    and every group in groups {
+      every party in group {
+        every seat in party.seats { passes.has(seat) }
+      }
+    }
+}
+
+// Returns the group number on each passenger's boarding pass.
+pub fn Score.passes(self) -> Map<Seat, Int> {
+  claim are_passes_for(result, @groups)
+
+  var passes = Map<Seat, Int>()
+  for number, group in @groups {
+    invariant are_passes_for(passes, @groups[..number])
+
+    members = group.flat_map(party => party.seats)
+    prove every seat: Seat { members.has(seat) == is_in(group, seat) }
+    spec earlier = passes
+    for at, seat in members {
+      invariant every other: Seat {
+        passes.get(other)
+          == if members[..at].has(other) { some(number) } else { earlier.get(other) }
+      }
+
+      passes[seat] = number
+    }
+  }
+
+  passes
+}
+
+spec fn share_a_number(passes: Map<Seat, Int>, seats: [Seat], statement: Statement) -> Bool {
+  every one in seats {
+    every other in seats {
+      if statement.names(one) and statement.names(other) {
+        passes.has(one) and passes.get(one) == passes.get(other)
+      }
+    }
+  }
+}
+
+// From the input's lines to the boarding passes: under every rule, the seats on one `party` line
+// all get the same number, and a seat on an `early` line gets the number that boards first.
+pub proof fn passes_keep_the_promises(statements: [Statement], today: Flight, score: Score) {
+  require flight.assemble(statements) returns assembled and assembled == today
+  require score_rules(today).has(score)
+
+  claim every statement in statements {
+    if statement.keyword is :party { share_a_number(score.passes(), today.seats, statement) }
+  }
+
+  claim every seat in today.seats {
+    if flight.is_listed(statements, :early, seat) { score.passes().get(seat) == rule.early_group }
+  }
+
+  if score_rules(today).find(score) is some(index) {
+    chosen = today.rules[index]
+    prove every party in today.parties {
+      every seat in party.seats { score.passes().get(seat) == chosen.group_of(party) }
+    } by {
+      pass_is_partys(chosen, today.parties, score.groups, score.passes(), party)
+    }
+
+    prove every seat in today.seats {
+      if flight.is_listed(statements, :early, seat) { is_in(today.parties, seat) }
+    } by {
+      has_a_party(today.parties, seat)
+    }
+
+    prove every statement in statements {
+      if statement.keyword is :party { share_a_number(score.passes(), today.seats, statement) }
+    } by {
+      named = today.seats.filter(seat => statement.names(seat))
+      if today.parties.first_where(party => party.seats == named) is some(party) {
+        prove every seat in today.seats {
+          if statement.names(seat) { score.passes().get(seat) == chosen.group_of(party) }
+        }
+      }
+    }
+  }
+}
+
+proof fn has_a_party(parties: [Party], seat: Seat) {
+  claim (flight.times_in(parties, seat) > 0) == is_in(parties, seat)
+}
+
+proof fn has_one_party(parties: [Party], seat: Seat, one: Party, other: Party) {
+  require flight.times_in(parties, seat) <= 1
+  require parties.has(one), parties.has(other), one.seats.has(seat), other.seats.has(seat)
+  claim one == other
+}
+
+proof fn pass_is_partys(
+  rule: Rule,
+  parties: [Party],
+  groups: [List<Party>],
+  passes: Map<Seat, Int>,
+  party: Party,
+) {
+  require rule.sorts_into(parties, groups), are_passes_for(passes, groups), parties.has(party)
+  require every seat: Seat { flight.times_in(parties, seat) <= 1 }
+  claim every seat in party.seats { passes.get(seat) == rule.group_of(party) }
+
+  prove groups[rule.group_of(party)].has(party)
+  prove every seat in party.seats { passes.get(seat) == rule.group_of(party) } by {
+    if passes.get(seat) is some(number) {
+      if groups[number].first_where(other => other.seats.has(seat)) is some(other) {
+        has_one_party(parties, seat, party, other)
+      }
+    }
+  }
 }
 
 // Whether a rule disturbs fewer people than another, or as many and has no more blockages.
