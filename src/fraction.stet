@@ -86,6 +86,13 @@ pub proof fn same_ratio(value: Fraction, part: Int, whole: Int, new_part: Int, n
   prove (top * new_whole - new_part * bottom) * whole == 0
 }
 
+pub proof fn ratios_agree(value: Fraction, part: Int, whole: Int, new_part: Int, new_whole: Int) {
+  require value.is_ratio(part, whole), value.is_ratio(new_part, new_whole)
+  claim part * new_whole == new_part * whole
+
+  prove (part * new_whole - new_part * whole) * value.denominator.value() == 0
+}
+
 pub proof fn parts_add_up(
   sum: Fraction,
   a: Fraction,

@@ -5,6 +5,7 @@ import ./averages
 import ./cluster
 import ./cost { Effort }
 import ./fraction { Fraction, nat }
+import ./lines { disturbances_in, every_line }
 import ./party { Party }
 import ./plan { Plan }
 
@@ -14,12 +15,44 @@ pub type Odds { weights: List<Nat> }
 // A number of disturbances that can happen.
 pub data Outcome { disturbances: Int, chance: Fraction, chance_of_no_more: Fraction }
 
+spec fn Odds.weight(self, disturbances: Int) -> Int {
+  if 0 <= disturbances < @weights.size { @weights[disturbances].value() } else { 0 }
+}
+
+// The weight of fewer than `limit` disturbances.
+spec fn Odds.weight_below(self, limit: Int) -> Int {
+  range_list(0, limit).sum(count => @weight(count))
+}
+
+spec fn Odds.whole_weight(self) -> Int { @weight_below(@weights.size) }
+
+// The weight of this many disturbances in all, if ours are below `limit` and `other` has the rest.
+spec fn Odds.weight_with(self, other: Odds, disturbances: Int, limit: Int) -> Int {
+  range_list(0, limit).sum(ours => @weight(ours) * other.weight(disturbances - ours))
+}
+
+// The mean, times the whole weight.
+spec fn Odds.moment(self) -> Int {
+  range_list(0, @weights.size).sum(count => @weight(count) * count)
+}
+
 fn Odds.certain(disturbances: Size) -> Odds {
+  claim result.weights.size == disturbances + 1
+  claim every count: Int { result.weight(count) == Int(count == disturbances) }
+
   Odds { weights: List.filled(disturbances, nat(0)) + [nat(1)] }
 }
 
 // Divides out the common factor, to keep the numbers short.
 fn Odds.of_orders(orders: [Nat]) -> Odds {
+  // The proportions are kept.
+  claim result.weights.size == orders.size
+  claim every one in 0..orders.size {
+    every other in 0..orders.size {
+      result.weight(one) * orders[other].value() == result.weight(other) * orders[one].value()
+    }
+  }
+
   var common = nat(0)
   for count in orders { common = common.gcd(count) }
   Odds { weights: orders.map(count => fraction.without_factor(count, common)) }
@@ -27,9 +60,22 @@ fn Odds.of_orders(orders: [Nat]) -> Odds {
 
 // Returns the odds of the sum of two independent numbers of disturbances.
 fn Odds.plus(self, other: Odds) -> Odds {
+  claim result.weights.size == @weights.size + other.weights.size - 1
+  claim every count in 0..result.weights.size {
+    result.weight(count) == @weight_with(other, count, @weights.size)
+  }
+
   var weights = List.filled(@weights.size + other.weights.size - 1, nat(0))
   for ours, our_weight in @weights {
+    invariant every count, weight in weights { weight.value() == @weight_with(other, count, ours) }
+
     for theirs, their_weight in other.weights {
+      invariant every count, weight in weights {
+        weight.value()
+          == @weight_with(other, count, ours)
+            + if count < ours + theirs { @weight(ours) * other.weight(count - ours) } else { 0 }
+      }
+
       weights[ours + theirs] = weights[ours + theirs].add(our_weight.mul(their_weight))
     }
   }
@@ -38,22 +84,51 @@ fn Odds.plus(self, other: Odds) -> Odds {
 }
 
 fn Odds.total(self) -> Nat {
+  claim result.value() == @whole_weight()
+
   var total = nat(0)
-  for weight in @weights { total = total.add(weight) }
+  for count, weight in @weights {
+    invariant total.value() == @weight_below(count)
+
+    total = total.add(weight)
+  }
+
   total
 }
 
 fn Odds.mean(self) -> Fraction {
+  claim result.is_ratio(@moment(), @whole_weight())
+
   var sum = nat(0)
-  for disturbances, weight in @weights { sum = sum.add(weight.mul(nat(disturbances))) }
+  for disturbances, weight in @weights {
+    invariant sum.value() == range_list(0, disturbances).sum(count => @weight(count) * count)
+
+    sum = sum.add(weight.mul(nat(disturbances)))
+  }
+
   Fraction(sum, @total())
+}
+
+spec fn Odds.gives(self, outcome: Outcome) -> Bool {
+  outcome.chance.is_ratio(@weight(outcome.disturbances), @whole_weight())
+    and outcome.chance_of_no_more.is_ratio(@weight_below(outcome.disturbances + 1), @whole_weight())
 }
 
 // Lists the outcomes, from the fewest disturbances to the most.
 pub fn Odds.outcomes(self) -> List<Outcome> {
+  // Each number that has any weight is listed once, with its share of the whole.
+  claim result.map(outcome => outcome.disturbances)
+    == range_list(0, @weights.size).filter(count => @weight(count) > 0)
+  claim every outcome in result { @gives(outcome) }
+
   total = @total()
   var outcomes = List<Outcome>(), so_far = nat(0)
   for disturbances, weight in @weights {
+    invariant so_far.value() == @weight_below(disturbances)
+    invariant outcomes.map(outcome => outcome.disturbances)
+      == range_list(0, disturbances).filter(count => @weight(count) > 0)
+    invariant every outcome in outcomes { @gives(outcome) }
+
     if weight.is_zero() { continue }
     so_far = so_far.add(weight)
     outcomes.push(Outcome {
@@ -81,6 +156,12 @@ fn plan_clusters(groups: [List<Party>], effort: Effort) -> List<Plan> {
 
 // Returns the odds when the groups board in turn, each with its parties in random order.
 pub fn of_boarding(groups: [List<Party>], effort: Effort = 1) -> Odds {
+  // The odds have the mean of every possible line. That holds because it's checked below.
+  claim if succeeds {
+    result.moment() * every_line(groups).size
+      == every_line(groups).sum(disturbances_in) * result.whole_weight()
+  }
+
   var within = Odds.certain(0)
   for plan in plan_clusters(groups, effort) {
     within = within.plus(Odds.of_orders(plan.count_orders()))
@@ -89,6 +170,14 @@ pub fn of_boarding(groups: [List<Party>], effort: Effort = 1) -> Odds {
   odds = within.plus(Odds.certain(averages.disturbances_between(groups)))
 
   // The average is worked out without counting any orders, so it's an independent check.
-  if odds.mean() != averages.disturbances(groups) { panic("the odds don't match the average") }
+  mean = odds.mean()
+  if mean != averages.disturbances(groups) { panic("the odds don't match the average") }
+  proof fraction.ratios_agree(
+    mean,
+    odds.moment(),
+    odds.whole_weight(),
+    every_line(groups).sum(disturbances_in),
+    every_line(groups).size,
+  )
   odds
 }

@@ -109,12 +109,14 @@ pub fn Plan.within(effort: Effort, cluster: Cluster) -> Plan? {
   Plan { steps: planner.steps }
 }
 
-// No count can be more than the number of orders of the whole cluster.
-fn slot_bits(party_count: Size) -> Int {
+fn order_count(party_count: Size) -> Nat {
   var orders = nat(1)
   for factor in 1..=party_count { orders = orders.mul(nat(factor)) }
-  orders.bit_length()
+  orders
 }
+
+// No count can be more than the number of orders of the whole cluster.
+fn slot_bits(party_count: Size) -> Int { order_count(party_count).bit_length() }
 
 // Returns how many orders of the cluster's parties give each number of disturbances.
 pub fn Plan.count_orders(self) -> List<Nat> {
@@ -134,5 +136,11 @@ pub fn Plan.count_orders(self) -> List<Nat> {
   }
 
   // A cluster is connected, so the last step has joined all of the others.
-  unjoined[@steps.size - 1].finish()
+  counts = unjoined[@steps.size - 1].finish()
+
+  // The counts are about to be scaled, which would hide a lost order or a slot that overflowed.
+  var total = nat(0)
+  for count in counts { total = total.add(count) }
+  if total != order_count(@steps.size) { panic("the counts don't add up to every order") }
+  counts
 }
