@@ -38,7 +38,9 @@ fn sum_between(earlier: [Party], later: [Party], cost: fn(Party, Party) -> Int) 
 // Returns the disturbances of one group by a later one, which no order within them can change.
 pub fn disturbances_between(groups: [List<Party>]) -> Int {
   claim result == fixed_disturbances(groups)
+  claim if party.are_out_of_the_way(groups) { result == 0 }
 
+  proof if party.are_out_of_the_way(groups) { none_are_expected(groups) }
   var total = 0
   for index, earlier in groups {
     invariant total + fixed_disturbances(groups[index..]) == fixed_disturbances(groups)
@@ -54,6 +56,9 @@ pub fn disturbances(groups: [List<Party>]) -> Fraction {
   // This is the exact mean over every possible line.
   claim result.is_ratio(every_line(groups).sum(disturbances_in), every_line(groups).size)
 
+  claim if party.are_out_of_the_way(groups) { result.is_ratio(0, 1) }
+
+  proof if party.are_out_of_the_way(groups) { none_are_expected(groups) }
   halves = groups.sum(group => sum_within(group, party.disturbances))
   prove halves == groups.sum(group => within(group, in_the_way))
   proof total_disturbances([], groups)

@@ -12,6 +12,8 @@ import ./tally { Conflict }
 pub data Cluster { parties: List<Int>, conflicts: List<Conflict> }
 
 fn conflicts_in(group: [Party]) -> List<Conflict> {
+  claim if party.is_clear_for(group, group) { result.is_empty() }
+
   var conflicts = List<Conflict>()
   for seated in 0..group.size {
     for arriving in 0..group.size {
@@ -26,6 +28,8 @@ fn conflicts_in(group: [Party]) -> List<Conflict> {
 
 // A party that has no conflict within the group is in no cluster.
 pub fn clusters_in(group: [Party]) -> List<Cluster> {
+  claim if party.is_clear_for(group, group) { result.is_empty() }
+
   conflicts = conflicts_in(group)
   var links = graph.UnionFind()
   for conflict in conflicts { _ = links.union(conflict.seated, conflict.arriving) }

@@ -31,6 +31,8 @@ spec fn Odds.weight_with(self, other: Odds, disturbances: Int, limit: Int) -> In
   range_list(0, limit).sum(ours => @weight(ours) * other.weight(disturbances - ours))
 }
 
+spec fn Odds.is_surely_zero(self) -> Bool { @weights.size == 1 and @weight(0) > 0 }
+
 // The mean, times the whole weight.
 spec fn Odds.moment(self) -> Int {
   range_list(0, @weights.size).sum(count => @weight(count) * count)
@@ -120,6 +122,9 @@ pub fn Odds.outcomes(self) -> List<Outcome> {
   claim result.map(outcome => outcome.disturbances)
     == range_list(0, @weights.size).filter(count => @weight(count) > 0)
   claim every outcome in result { @gives(outcome) }
+  claim if @is_surely_zero() {
+    result.size == 1 and result[0].disturbances == 0 and result[0].chance.is_ratio(1, 1)
+  }
 
   total = @total()
   var outcomes = List<Outcome>(), so_far = nat(0)
@@ -146,6 +151,8 @@ pub data TooTangled { parties: List<Party> }
 
 // Everything is planned before anything is counted, so that a refusal comes at once.
 fn plan_clusters(groups: [List<Party>], effort: Effort) -> List<Plan> {
+  claim if party.are_out_of_the_way(groups) { succeeds and result.is_empty() }
+
   groups.flat_map(group => {
     cluster.clusters_in(group).map(linked => {
       Plan.within(effort, linked)
@@ -161,6 +168,9 @@ pub fn of_boarding(groups: [List<Party>], effort: Effort = 1) -> Odds {
     result.moment() * every_line(groups).size
       == every_line(groups).sum(disturbances_in) * result.whole_weight()
   }
+
+  // If nobody is in anyone's way, the odds are never left out, and they're certain to be 0.
+  claim if party.are_out_of_the_way(groups) { succeeds and result.is_surely_zero() }
 
   var within = Odds.certain(0)
   for plan in plan_clusters(groups, effort) {

@@ -27,6 +27,19 @@ pub fn disturbances(seated: Party, arriving: Party) -> Int {
   seated.seats.count(seat => arriving.seats.any(target => seat.is_in_way_of(target)))
 }
 
+// Whether nobody is in the way of anyone in their own group or a later one.
+pub spec fn are_out_of_the_way(groups: [List<Party>]) -> Bool {
+  every later in 0..groups.size {
+    every earlier in 0..later + 1 { is_clear_for(groups[earlier], groups[later]) }
+  }
+}
+
+pub spec fn is_clear_for(earlier: [Party], later: [Party]) -> Bool {
+  every seated in earlier {
+    every arriving in later { in_the_way(seated, arriving) == 0 }
+  }
+}
+
 // Whether `ahead` stands in an aisle at or before a row that `next` needs that aisle to reach.
 pub spec fn holds_up(ahead: Party, next: Party) -> Bool {
   any target in next.seats {

@@ -59,7 +59,7 @@ pub fn Rule.call_groups(self, parties: [Party]) -> List<List<Party>> {
   List.filled_by(@groups.size + 2, number => parties.filter(party => @group_of(party) == number))
 }
 
-spec fn is_windows_middles_aisles(rule: Rule) -> Bool {
+pub spec fn is_windows_middles_aisles(rule: Rule) -> Bool {
   rule.groups.size == 3
     and rule.groups[0] == [Pattern { position: :window }]
     and rule.groups[1] == [Pattern { position: :middle }]
@@ -77,5 +77,26 @@ pub proof fn outside_in_disturbs_nobody(rule: Rule, line: [Party]) {
 
   claim every later in 0..line.size {
     every earlier in 0..later { party.disturbances(line[earlier], line[later]) == 0 }
+  }
+}
+
+// The same, for the groups that the rule calls.
+pub proof fn outside_in_clears_the_way(rule: Rule, parties: [Party], groups: [List<Party>]) {
+  require is_windows_middles_aisles(rule), rule.sorts_into(parties, groups)
+  require every alone in parties { alone.seats.size == 1 and not alone.needs_early_boarding }
+  claim party.are_out_of_the_way(groups)
+
+  prove every number, group in groups {
+    every alone in group {
+      alone.seats.size == 1 and number == Int(alone.seats[0].position()) + 1
+    }
+  }
+
+  prove every seated: Seat {
+    every target: Seat {
+      if seated.lies_before(target) { Int(target.position()) < Int(seated.position()) }
+    }
+  } by {
+    prove seated.is_in_way_of(target) == seated.lies_before(target)
   }
 }

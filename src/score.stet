@@ -2,9 +2,11 @@
 
 import ./averages
 import ./cabin { Seat }
+import ./cost { Effort }
 import ./flight { Flight }
 import ./fraction { Fraction }
 import ./lines { blockages_in, disturbances_in, every_line }
+import ./odds
 import ./party { Party }
 import ./rule { Rule }
 import ./statement { Statement }
@@ -33,6 +35,9 @@ pub spec fn are_for(scores: [Score], flight: Flight) -> Bool {
 
 pub fn score_rules(flight: Flight) -> List<Score> {
   claim are_for(result, flight)
+  claim every score in result {
+    if party.are_out_of_the_way(score.groups) { score.disturbances.is_ratio(0, 1) }
+  }
 
   flight.rules.map(rule => {
     groups = rule.call_groups(flight.parties)
@@ -43,6 +48,31 @@ pub fn score_rules(flight: Flight) -> List<Score> {
       blockages: averages.blockages(groups),
     }
   })
+}
+
+// Windows, middles and aisles is reported to disturb nobody, on average and in its odds, when
+// everyone travels alone and nobody boards early.
+pub proof fn outside_in_is_reported_as_zero(
+  today: Flight,
+  index: Int,
+  score: Score,
+  effort: Effort,
+) {
+  require 0 <= index < today.rules.size, rule.is_windows_middles_aisles(today.rules[index])
+  require every alone in today.parties { alone.seats.size == 1 and not alone.needs_early_boarding }
+  require score_rules(today).get(index) == score
+
+  claim score.disturbances.is_ratio(0, 1)
+  claim if odds.of_boarding(score.groups, effort) returns counted {
+    if counted.outcomes() returns outcomes {
+      outcomes is [only] and only.disturbances == 0 and only.chance.is_ratio(1, 1)
+    }
+  }
+
+  // So `of_boarding` never gives up on it.
+  claim party.are_out_of_the_way(score.groups)
+
+  rule.outside_in_clears_the_way(today.rules[index], today.parties, score.groups)
 }
 
 spec fn is_in(group: [Party], seat: Seat) -> Bool {

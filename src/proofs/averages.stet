@@ -63,6 +63,26 @@ spec fn fixed_disturbances(groups: [List<Party>]) -> Int {
   groups[1..].sum(later => between(groups[0], later, in_the_way)) + fixed_disturbances(groups[1..])
 }
 
+proof fn none_between(earlier: [Party], later: [Party]) {
+  require party.is_clear_for(earlier, later)
+  claim between(earlier, later, in_the_way) == 0
+}
+
+proof fn none_are_expected(groups: [List<Party>]) {
+  require party.are_out_of_the_way(groups)
+  claim fixed_disturbances(groups) == 0
+  claim groups.sum(group => within(group, in_the_way)) == 0
+
+  if groups.size == 0 { return }
+  prove every later in 0..groups.size { between(groups[0], groups[later], in_the_way) == 0 } by {
+    none_between(groups[0], groups[later])
+  }
+
+  prove party.is_clear_for(groups[0], groups[0])
+  prove within(groups[0], in_the_way) == 0
+  none_are_expected(groups[1..])
+}
+
 // Twice the expected disturbances, when only `called` is left of the group that is boarding.
 spec fn half_disturbances(called: [Party], later: [List<Party>]) -> Int {
   within(called, in_the_way)
