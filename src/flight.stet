@@ -58,6 +58,14 @@ pub spec fn follow_early_lines(parties: [Party], statements: [Statement], seats:
     }
 }
 
+pub spec fn all_cover(rules: [Rule], parties: [Party]) -> Bool {
+  every rule in rules {
+    every party in parties {
+      every seat in party.seats { rule.covers(seat) }
+    }
+  }
+}
+
 fn with_keyword(statements: [Statement], keyword: Keyword) -> List<Statement> {
   statements.filter(statement => statement.keyword == keyword)
 }
@@ -250,6 +258,9 @@ fn read_parties(statements: [Statement], seats: [Seat]) -> List<Party> {
 
 // A group may name seats that this cabin lacks, so that one file of rules can serve many cabins.
 fn read_rules(statements: [Statement], parties: [Party]) -> List<Rule> {
+  // There is a rule to name as best, and no rule leaves a passenger out.
+  claim if succeeds { result.size > 0 and all_cover(result, parties) }
+
   var rules = List<Rule>(), headings = List<Statement>()
   for statement in statements {
     if statement.keyword is :rule {
@@ -289,6 +300,10 @@ pub fn assemble(statements: [Statement]) -> Flight {
   claim if succeeds { hold_everyone_once(result.parties, statements, result.seats) }
   claim if succeeds { follow_party_lines(result.parties, statements, result.seats) }
   claim if succeeds { follow_early_lines(result.parties, statements, result.seats) }
+
+  claim if succeeds {
+    result.rules.size > 0 and all_cover(result.rules, result.parties)
+  }
 
   seats = read_cabin(statements)
   parties = read_parties(statements, seats)

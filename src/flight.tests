@@ -109,6 +109,8 @@ test "mistakes in the rules" {
   expect mistake_in("{start}; group all") == "f:3: a group has to follow a rule"
   expect mistake_in("{start}; rule r; group all; rule r") == "f:5: another rule has this name"
   expect mistake_in("{start}; rule r; group window") == "f:3: this rule has no group for 1B"
+  expect mistake_in("{start}; {each("early 1B", "party 1AB")}; rule r; group window")
+    == "f:4: this rule has no group for 1B"
 }
 
 test "a group doesn't join a rule in another file" {

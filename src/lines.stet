@@ -103,3 +103,30 @@ pub proof fn lines_have_everyone(called: [Party], later: [List<Party>], f: fn(Pa
     lines_have_everyone(later[0], later[1..], f)
   }
 }
+
+// A check on the definition above: it leaves out no order of a group. `count_lines` shows that it
+// has no room for any other line.
+pub proof fn no_order_is_missing(
+  called: [Party],
+  later: [List<Party>],
+  order: [Party],
+  rest: [Party],
+) {
+  require is_permutation(order, called), every_line(later).has(rest)
+  claim lines_from(called, later).has(order + rest)
+  decreases called.size
+
+  if order.size == 0 {
+    prove called == [] and order + rest == rest
+    return
+  }
+
+  prove called.has(order[0])
+  if called.find(order[0]) is some(at) {
+    no_order_is_missing(called.without(at), later, order[1..], rest)
+    prove order + rest == [called[at]] + (order[1..] + rest)
+    prove every choices in at + 1..called.size + 1 {
+      lines_led_by(called, later, choices).has(order + rest)
+    }
+  }
+}

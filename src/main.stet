@@ -55,6 +55,7 @@ fn run(options: Options) -> Exit {
       and any rule in assembled.rules { drawn.is_for(rule, assembled.parties) }
   }
 
+  claim before odds.of_boarding(_, effort) { effort == options.effort }
   claim before report.odds_table(shown, _) {
     last odds.of_boarding(_, _) returned counted and shown == counted
   }
