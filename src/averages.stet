@@ -23,7 +23,6 @@ fn sum_within(group: [Party], cost: fn(Party, Party) -> Int) -> Int {
     }
 
     proof take_one_out(group[..second + 1], second, cost)
-    prove group[..second + 1].without(second) == group[..second]
   }
 
   total
@@ -45,6 +44,10 @@ pub fn disturbances_between(groups: [List<Party>]) -> Int {
   for index, earlier in groups {
     invariant total + fixed_disturbances(groups[index..]) == fixed_disturbances(groups)
 
+    // This is what makes the invariant quick to prove.
+    prove fixed_disturbances(groups[index..])
+      == groups[index + 1..].sum(later => between(earlier, later, in_the_way))
+        + fixed_disturbances(groups[index + 1..])
     total += groups[index + 1..].sum(later => sum_between(earlier, later, party.disturbances))
   }
 
@@ -55,7 +58,6 @@ pub fn disturbances_between(groups: [List<Party>]) -> Int {
 pub fn disturbances(groups: [List<Party>]) -> Fraction {
   // This is the exact mean over every possible line.
   claim result.is_ratio(every_line(groups).sum(disturbances_in), every_line(groups).size)
-
   claim if party.are_out_of_the_way(groups) { result.is_ratio(0, 1) }
 
   proof if party.are_out_of_the_way(groups) { none_are_expected(groups) }
@@ -96,7 +98,6 @@ pub fn blockages(groups: [List<Party>]) -> Fraction {
     invariant is_mean_of_blockages(total, groups[index..])
     invariant next == first_called(groups[index..])
 
-    prove every_line(groups[index..]) == lines_from(group, groups[index + 1..])
     if group.is_empty() { continue }
     caused = blockages_by(group, next)
     sum = total.add(caused)

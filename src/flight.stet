@@ -242,15 +242,11 @@ fn read_parties(statements: [Statement], seats: [Seat]) -> List<Party> {
   })
 
   prove every seat: Seat { times_in(parties, seat) == times_in(unmarked, seat) }
-  prove every party in unmarked {
-    every seat in party.seats { times_in(unmarked, seat) > 0 }
-  }
 
   prove every party in parties {
     every seat in party.seats { seats.has(seat) }
   }
 
-  prove hold_everyone_once(parties, statements, seats)
   prove follow_party_lines(parties, statements, seats)
   prove follow_early_lines(parties, statements, seats)
   parties.sorted_by(party => party.seats[0].row)

@@ -81,16 +81,11 @@ pub fn Fraction.is_less_than(self, other: Fraction) -> Bool {
 pub proof fn same_ratio(value: Fraction, part: Int, whole: Int, new_part: Int, new_whole: Int) {
   require value.is_ratio(part, whole), new_whole > 0, part * new_whole == new_part * whole
   claim value.is_ratio(new_part, new_whole)
-
-  (top, bottom) = (value.numerator.value(), value.denominator.value())
-  prove (top * new_whole - new_part * bottom) * whole == 0
 }
 
 pub proof fn ratios_agree(value: Fraction, part: Int, whole: Int, new_part: Int, new_whole: Int) {
   require value.is_ratio(part, whole), value.is_ratio(new_part, new_whole)
   claim part * new_whole == new_part * whole
-
-  prove (part * new_whole - new_part * whole) * value.denominator.value() == 0
 }
 
 pub proof fn parts_add_up(

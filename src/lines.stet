@@ -116,12 +116,8 @@ pub proof fn no_order_is_missing(
   claim lines_from(called, later).has(order + rest)
   decreases called.size
 
-  if order.size == 0 {
-    prove called == [] and order + rest == rest
-    return
-  }
+  if order.size == 0 { return }
 
-  prove called.has(order[0])
   if called.find(order[0]) is some(at) {
     no_order_is_missing(called.without(at), later, order[1..], rest)
     prove order + rest == [called[at]] + (order[1..] + rest)

@@ -89,12 +89,7 @@ fn Odds.total(self) -> Nat {
   claim result.value() == @whole_weight()
 
   var total = nat(0)
-  for count, weight in @weights {
-    invariant total.value() == @weight_below(count)
-
-    total = total.add(weight)
-  }
-
+  for weight in @weights { total = total.add(weight) }
   total
 }
 

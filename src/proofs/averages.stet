@@ -1,4 +1,7 @@
 // Why sums over pairs of parties give the mean over every possible line.
+//
+// Both proofs go by induction on the parties that are still waiting. They split the lines by their
+// first party, and add up what's known about the rest of each line.
 
 part of averages
 
@@ -53,19 +56,12 @@ proof fn sum_of_mixed(group: [Party], scale: Int, f: fn(Party) -> Int, g: fn(Par
 proof fn sum_of_shares(group: [Party], scale: Int, base: Int, less: fn(Party) -> Int) {
   claim group.sum(one => scale * (base - less(one)))
     == scale * (group.size * base - group.sum(less))
-
-  sum_scaled(group, scale, one => base - less(one), one => scale * (base - less(one)))
-  prove group.sum(one => base - less(one)) == group.size * base - group.sum(less)
 }
 
+// The disturbances of each group by the later ones.
 spec fn fixed_disturbances(groups: [List<Party>]) -> Int {
   if groups.size == 0 { return 0 }
   groups[1..].sum(later => between(groups[0], later, in_the_way)) + fixed_disturbances(groups[1..])
-}
-
-proof fn none_between(earlier: [Party], later: [Party]) {
-  require party.is_clear_for(earlier, later)
-  claim between(earlier, later, in_the_way) == 0
 }
 
 proof fn none_are_expected(groups: [List<Party>]) {
@@ -74,12 +70,8 @@ proof fn none_are_expected(groups: [List<Party>]) {
   claim groups.sum(group => within(group, in_the_way)) == 0
 
   if groups.size == 0 { return }
-  prove every later in 0..groups.size { between(groups[0], groups[later], in_the_way) == 0 } by {
-    none_between(groups[0], groups[later])
-  }
+  prove every later in 0..groups.size { between(groups[0], groups[later], in_the_way) == 0 }
 
-  prove party.is_clear_for(groups[0], groups[0])
-  prove within(groups[0], in_the_way) == 0
   none_are_expected(groups[1..])
 }
 
@@ -230,9 +222,9 @@ proof fn heads_within(ahead: Party, called: [Party], later: [List<Party>]) {
     rest => if rest.size > 0 { held_up(ahead, rest[0]) } else { 0 },
     first => count * held_up(ahead, first),
   )
-  sum_scaled(called, count, next => held_up(ahead, next), first => count * held_up(ahead, first))
 }
 
+// Each party of the next group that has any is at the head of equally many lines.
 proof fn heads_of_next_group(ahead: Party, groups: [List<Party>]) {
   spec next = first_called(groups)
   spec heads = heads_held_up(ahead, every_line(groups))
@@ -240,14 +232,11 @@ proof fn heads_of_next_group(ahead: Party, groups: [List<Party>]) {
   claim next.size * heads == every_line(groups).size * next.sum(one => held_up(ahead, one))
 
   if groups.size == 0 { return }
-  prove every_line(groups) == lines_from(groups[0], groups[1..])
   if groups[0].size == 0 {
     heads_of_next_group(ahead, groups[1..])
   } else {
     heads_within(ahead, groups[0], groups[1..])
     lines.count_lines(groups[0], groups[1..])
-    prove every_line(groups).size
-      == next.size * (factorial(next.size - 1) * every_line(groups[1..]).size)
   }
 }
 
@@ -258,6 +247,7 @@ spec fn group_blockages(called: [Party], later: [List<Party>]) -> Int {
     + called.sum(ahead => heads_held_up(ahead, every_line(later)))
 }
 
+// The blockages in all of the lines together.
 spec fn all_blockages(called: [Party], later: [List<Party>]) -> Int {
   factorial(called.size - 1)
     * (group_blockages(called, later) + called.size * every_line(later).sum(blockages_in))
@@ -266,11 +256,6 @@ spec fn all_blockages(called: [Party], later: [List<Party>]) -> Int {
 proof fn blockages_behind(first: Party, rests: [[Party]]) {
   claim rests.sum(rest => blockages_in([first] + rest))
     == heads_held_up(first, rests) + rests.sum(blockages_in)
-
-  prove every rest in rests {
-    blockages_in([first] + rest)
-      == (if rest.size > 0 { held_up(first, rest[0]) } else { 0 }) + blockages_in(rest)
-  }
 }
 
 // How many others in the group would hold this party up.
@@ -288,11 +273,6 @@ proof fn all_spared(called: [Party], later: [List<Party>]) {
 
   count = every_line(later).size
   swap_sums(called, held_up)
-  sum_of_differences(
-    called,
-    first => called.sum(ahead => held_up(ahead, first)),
-    first => held_up(first, first),
-  )
   prove called.sum(first => could_hold_up(first, called)) == within(called, held_up)
   sum_of_mixed(
     called,
@@ -332,7 +312,6 @@ proof fn total_blockages(called: [Party], later: [List<Party>]) {
   decreases called.size
 
   if called.size == 1 {
-    prove called.without(0) == []
     blockages_behind(called[0], every_line(later))
     lines.sum_by_first(
       called,
@@ -363,8 +342,6 @@ proof fn total_blockages(called: [Party], later: [List<Party>]) {
   sum_of_shares(called, scale, base, first => spared(first, called, later))
   all_spared(called, later)
   prove factorial(called.size - 1) == (called.size - 1) * scale
-  prove lines_from(called, later).sum(blockages_in)
-    == scale * (called.size * base - group_blockages(called, later))
 }
 
 proof fn caused_over_all_lines(group: [Party], later: [List<Party>], caused: Fraction) {
@@ -416,6 +393,7 @@ proof fn caused_over_all_lines(group: [Party], later: [List<Party>], caused: Fra
   )
 }
 
+// One pass of the loop in `blockages` keeps the mean exact.
 proof fn put_group_ahead(
   group: [Party],
   later: [List<Party>],
@@ -430,11 +408,13 @@ proof fn put_group_ahead(
   (behind, count) = (every_line(later).sum(blockages_in), every_line(later).size)
   (own, whole) = (group_blockages(group, later), group.size * count)
   caused_over_all_lines(group, later, caused)
+
+  // Both fractions are brought to one denominator, where their numerators add up.
   fraction.same_ratio(mean, behind, count, group.size * behind, whole)
   fraction.parts_add_up(sum, mean, caused, group.size * behind, own, whole)
+
   total_blockages(group, later)
   lines.count_lines(group, later)
-  prove lines_from(group, later).size == factorial(group.size - 1) * whole
   fraction.same_ratio(
     sum,
     group.size * behind + own,

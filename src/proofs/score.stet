@@ -1,0 +1,132 @@
+// The spec's promises, followed from the input to the scores.
+
+part of score
+
+spec fn share_a_number(passes: Map<Seat, Int>, seats: [Seat], statement: Statement) -> Bool {
+  every one in seats {
+    every other in seats {
+      if statement.names(one) and statement.names(other) {
+        passes.has(one) and passes.get(one) == passes.get(other)
+      }
+    }
+  }
+}
+
+// From the input's lines to the boarding passes: under every rule, the seats on one `party` line
+// all get the same number, and a seat on an `early` line gets the number that boards first.
+pub proof fn passes_keep_the_promises(statements: [Statement], today: Flight, score: Score) {
+  require flight.assemble(statements) returns assembled and assembled == today
+  require score_rules(today).has(score)
+
+  claim every statement in statements {
+    if statement.keyword is :party { share_a_number(score.passes(), today.seats, statement) }
+  }
+
+  claim every seat in today.seats {
+    if flight.is_listed(statements, :early, seat) { score.passes().get(seat) == rule.early_group }
+  }
+
+  if score_rules(today).find(score) is some(index) {
+    chosen = today.rules[index]
+    prove every party in today.parties {
+      every seat in party.seats { score.passes().get(seat) == chosen.group_of(party) }
+    } by {
+      pass_is_partys(chosen, today.parties, score.groups, score.passes(), party)
+    }
+
+    prove every seat in today.seats {
+      if flight.is_listed(statements, :early, seat) { is_in(today.parties, seat) }
+    }
+
+    prove every statement in statements {
+      if statement.keyword is :party { share_a_number(score.passes(), today.seats, statement) }
+    } by {
+      named = today.seats.filter(seat => statement.names(seat))
+      if today.parties.first_where(party => party.seats == named) is some(party) {
+        prove every seat in today.seats {
+          if statement.names(seat) { score.passes().get(seat) == chosen.group_of(party) }
+        }
+      }
+    }
+  }
+}
+
+proof fn has_one_party(parties: [Party], seat: Seat, one: Party, other: Party) {
+  require flight.times_in(parties, seat) <= 1
+  require parties.has(one), parties.has(other), one.seats.has(seat), other.seats.has(seat)
+  claim one == other
+}
+
+proof fn pass_is_partys(
+  rule: Rule,
+  parties: [Party],
+  groups: [List<Party>],
+  passes: Map<Seat, Int>,
+  party: Party,
+) {
+  require rule.sorts_into(parties, groups), are_passes_for(passes, groups), parties.has(party)
+  require every seat: Seat { flight.times_in(parties, seat) <= 1 }
+  claim every seat in party.seats { passes.get(seat) == rule.group_of(party) }
+
+  prove groups[rule.group_of(party)].has(party)
+  prove every seat in party.seats { passes.get(seat) == rule.group_of(party) } by {
+    if passes.get(seat) is some(number) {
+      if groups[number].first_where(other => other.seats.has(seat)) is some(other) {
+        has_one_party(parties, seat, party, other)
+      }
+    }
+  }
+}
+
+// Windows, middles and aisles is reported to disturb nobody, on average and in its odds, when
+// everyone travels alone and nobody boards early.
+pub proof fn outside_in_is_reported_as_zero(
+  today: Flight,
+  index: Int,
+  score: Score,
+  effort: Effort,
+) {
+  require 0 <= index < today.rules.size, rule.is_windows_middles_aisles(today.rules[index])
+  require every alone in today.parties { alone.seats.size == 1 and not alone.needs_early_boarding }
+  require score_rules(today).get(index) == score
+
+  claim score.disturbances.is_ratio(0, 1)
+  claim if odds.of_boarding(score.groups, effort) returns counted {
+    if counted.outcomes() returns outcomes {
+      outcomes is [only] and only.disturbances == 0 and only.chance.is_ratio(1, 1)
+    }
+  }
+
+  // So `of_boarding` never gives up on it.
+  claim party.are_out_of_the_way(score.groups)
+
+  rule.outside_in_clears_the_way(today.rules[index], today.parties, score.groups)
+}
+
+proof fn ranking_is_transitive(a: Score, b: Score, c: Score) {
+  require a.is_as_good_as(b), b.is_as_good_as(c)
+  claim a.is_as_good_as(c)
+
+  fraction.order_is_transitive(a.disturbances, b.disturbances, c.disturbances)
+  if a.blockages.versus(b.blockages) <= 0 and b.blockages.versus(c.blockages) <= 0 {
+    fraction.order_is_transitive(a.blockages, b.blockages, c.blockages)
+  }
+}
+
+proof fn one_is_as_good_as_all(scores: [Score]) {
+  require scores.size > 0
+  claim any score in scores { scores.all(other => score.is_as_good_as(other)) }
+
+  (first, rest) = (scores[0], scores[1..])
+  if rest.size == 0 { return }
+  one_is_as_good_as_all(rest)
+  if rest.first_where(score => rest.all(other => score.is_as_good_as(other))) is some(leader) {
+    if first.is_as_good_as(leader) {
+      prove every other in rest { first.is_as_good_as(other) } by {
+        ranking_is_transitive(first, leader, other)
+      }
+    } else {
+      prove scores.all(other => leader.is_as_good_as(other))
+    }
+  }
+}
