@@ -22,7 +22,8 @@
 4. Boarding windows, then middles, then aisles disturbs nobody when everyone travels alone and
    nobody boards early.
 5. The odds and the averages are exact: they are what trying every possible line would give.
-6. No other rule disturbs fewer people on average than the one that is called best.
+6. No other rule disturbs fewer people on average than the one that is called best, and some rule
+   is always called best.
 
 ## Other rules
 - A seat that is on both the aisle and the wall is a window.

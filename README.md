@@ -45,7 +45,7 @@ order, except that a rule's groups follow it.
 | `group SEATS` | The rule's next group. A seat is in the first group that names it. |
 
 SEATS is any number of words such as `12A`, `12ABC`, `12`, `10-19`, `10-19AF`, `AF`, `window`,
-`middle`, `aisle`, `window:10-19` and `all`.
+`middle`, `aisle`, `window:10-19` and `all`. A range skips any rows that the cabin lacks.
 
 The exit code is 1 for a mistake in the input, 2 for a bad option or a failed read or write, and 3
 if some odds weren't counted.
@@ -64,20 +64,40 @@ those counts, and are always exact.
 
 ## What's proved, and what's tested
 
-Proved, for every input:
-- Each party is put in exactly one group, whole.
-- A party is in the first group to board if, and only if, it's marked as needing early boarding.
-- A passenger is only counted as getting up for a party that has a seat in the same row with no
-  aisle between them.
-- In any line that keeps to windows, then middles, then aisles, nobody gets up for anyone, if all
-  travel alone and none boards early.
-- No rule has fewer expected disturbances, as worked out, than one that is picked as best.
+Proved, for every input that is accepted, in any run that doesn't panic:
+- **Parties.** Each passenger is in exactly one party. A `party` line makes a party of just the
+  seats that it names, and everyone else travels alone. Under every rule, all of a party gets one
+  group number, the earliest of its members'.
+- **Early boarding.** A party is in the first group to board if, and only if, an `early` line names
+  one of its members.
+- **Who gets up.** Exactly those who sit between an arriving passenger's seat and its nearest aisle,
+  in center blocks too, and once for each arriving party. So nobody gets up for a passenger in
+  another row, or across an aisle.
+- **Both expected values** are the exact means over every possible line. src/lines.stet defines
+  those lines.
+- **Windows, middles, aisles.** If all travel alone and none boards early, the rule whose groups are
+  `window`, `middle` and `aisle` has 0 expected disturbances. Its odds are 100% for 0, and are never
+  left out.
+- **The best rule.** One is always picked. Those picked are exactly the rules with the fewest
+  expected disturbances and, among those, the fewest expected blockages.
+- **Two steps of the odds.** Two independent sets of odds are added correctly, and each number of
+  disturbances is listed with its share of the counts. The odds as a whole aren't proved.
+- **What the report is given.** The seat maps and the comparison get the groups and values above,
+  and each table of odds is counted from its own rule's groups.
 
-Checked on every run that counts odds: their mean equals the expected disturbances, which are worked
-out without counting orders.
+Checked on every run, which panics if one is false:
+- The odds have the proved mean, and the counts for n linked parties add up to n! orders.
+- Reducing a fraction leaves no remainder. The proofs rely on this check, since the library's
+  greatest common divisor isn't proved.
 
 Only tested:
-- The odds and both expected values. They are compared with a model that boards every possible line
-  of 600 small flights, half of which mix layouts, and the counting is compared with other methods on larger sets of parties.
-- Reading the input into seats, parties and early boarders, and printing the report.
-- That a best rule is always named, and how ties are broken.
+- **The odds:** finding the linked parties, counting their orders, and that separate sets are
+  independent. The odds are compared with a model that boards every possible line of 600 small
+  flights, half of which mix layouts. The counting is compared with other methods on larger sets of
+  parties, and the odds of full-sized flights with a variance that is worked out separately.
+- **Reading the input:** splitting it into lines, which seats a word such as `10-19AF` names,
+  building the cabin from its `rows` lines and each rule from its `group` lines, and which inputs
+  are accepted or refused.
+- **Writing the report** as text, with its rounding. For those 600 flights, the printed groups,
+  odds and expected values are read back and compared with the model's.
+- The estimate behind `--effort`.
