@@ -85,8 +85,9 @@ Proved, for every input that is accepted, in any run that doesn't panic:
 - **What the report is given.** The seat maps and the comparison get the groups and values above,
   and each table of odds is counted from its own rule's groups.
 
-Checked on every run, which panics if one is false:
-- The odds have the proved mean, and the counts for n linked parties add up to n! orders.
+Checked at run time, with a panic if one is false:
+- Any odds that are counted have the proved mean, and the counts for n linked parties add up to
+  n! orders.
 - Reducing a fraction leaves no remainder. The proofs rely on this check, since the library's
   greatest common divisor isn't proved.
 

@@ -44,11 +44,15 @@ pub fn disturbances_between(groups: [List<Party>]) -> Int {
   for index, earlier in groups {
     invariant total + fixed_disturbances(groups[index..]) == fixed_disturbances(groups)
 
-    // This is what makes the invariant quick to prove.
-    prove fixed_disturbances(groups[index..])
-      == groups[index + 1..].sum(later => between(earlier, later, in_the_way))
-        + fixed_disturbances(groups[index + 1..])
-    total += groups[index + 1..].sum(later => sum_between(earlier, later, party.disturbances))
+    by_later = groups[index + 1..].sum(later => sum_between(earlier, later, party.disturbances))
+    prove every later in groups[index + 1..] {
+      between(earlier, later, party.disturbances) == between(earlier, later, in_the_way)
+    }
+
+    // These steps keep the proof of the invariant quick.
+    prove by_later == groups[index + 1..].sum(later => between(earlier, later, in_the_way))
+    prove fixed_disturbances(groups[index..]) == by_later + fixed_disturbances(groups[index + 1..])
+    total += by_later
   }
 
   total
