@@ -102,6 +102,13 @@ test "a group may name seats that the cabin lacks" {
     == "no mistake"
 }
 
+test "ALL isn't taken for seats A and L, or WINDOW for seat D" {
+  start = "rows 1-3 ABC|DEFG|JKL"
+  expect mistake_in("{start}; occupied ALL; rule r; group all").starts_with("f:2: can't read ALL:")
+  expect mistake_in("{start}; occupied all; rule r; group WINDOW; group all")
+    .starts_with("f:4: can't read WINDOW:")
+}
+
 test "mistakes in the rules" {
   start = "rows 1 A|BC; occupied all"
   expect mistake_in(start) == "there is no rule to try: add a rule line, and its group lines"
