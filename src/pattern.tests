@@ -31,4 +31,26 @@ test "anything else is unreadable" {
   expect matched(word) == "unreadable"
 }
 
+test "a name with any capitals is refused wherever it stands, and never read as seat letters" {
+  for name in ["all"] + Position.all.map(position => position.name) {
+    spelled = name + each("", "s")
+    start = each("", "2", "1-4", "window:", "aisle:1-4")
+    for capitals in 1..1 << spelled.size {
+      var word = copy start
+      for at, byte in spelled.bytes {
+        word.push_char(Char(if (capitals >> at) % 2 == 1 { byte.upper_ascii() } else { byte }))
+      }
+
+      expect matched(word) == "unreadable"
+    }
+  }
+}
+
+test "any set of letters can be named, from either end of the row" (chosen: List<Letter>) {
+  letters = Set.of(chosen).keys().sorted()
+  if letters.is_empty() { return }
+  written = if each(false, true) { letters.reversed() } else { letters }
+  expect parse(written.map(letter => "{Char(letter)}").join("")) == Pattern { letters: written }
+}
+
 test "no word makes the parser panic" (word: Text) { _ = parse(word) }
