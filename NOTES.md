@@ -35,6 +35,8 @@
   or at its ends, and rows that lack one of its letters. A line is refused if one of its words names
   no seat at all, or has a letter that none of that word's seats has. A `group` is never refused for
   that.
+- Letters that spell `all`, `window`, `middle` or `aisle`, as in `ALL` or `1-9WINDOWS`, are refused
+  on any line.
 - A rule that leaves an occupied seat out of all its groups is refused, even if that passenger
   would board early or with a companion.
 - Rules are compared on exact values, so two that print alike when rounded may not tie.

@@ -30,9 +30,17 @@ pub fn parse_rows(text: Str) -> Rows? {
   if first <= last { Rows { first, last } } else { none }
 }
 
+const every_seat = "all"
+
+// Whoever writes ALL or WINDOWS doesn't mean seats A and L, or seat D.
+fn spells_a_name(text: Str) -> Bool {
+  lower = text.lower_ascii()
+  lower.contains(every_seat) or Position.all.any(position => lower.contains(position.name))
+}
+
 // Reads rows, letters or both.
 fn parse_area(text: Str) -> Pattern? {
-  if text.is_empty() { return none }
+  if text.is_empty() or spells_a_name(text) { return none }
 
   letters_start = text.bytes.find_where(byte => byte is 'A'..='Z') else text.size
   var pattern = Pattern {}
@@ -42,7 +50,7 @@ fn parse_area(text: Str) -> Pattern? {
 }
 
 pub fn parse(word: Str) -> Pattern? {
-  if word == "all" { return Pattern {} }
+  if word == every_seat { return Pattern {} }
 
   (name, area) = word.cut(':')
   position = Position.from_name(name) else return parse_area(word)
