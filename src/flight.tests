@@ -33,6 +33,10 @@ test "a party boards early if any member needs to" {
   expect parties_in("rows 1 AB|CD; occupied all; party 1AB; early 1B 1D") == "1A+1B* 1C 1D*"
 }
 
+test "a comment doesn't swallow the parties and early boarders of a file whose lines end in CR" {
+  expect parties_in("rows 1 AB|C; occupied all; # Bookings\rparty 1AB\rearly 1C\r") == "1A+1B 1C*"
+}
+
 test "rules keep their names and groups, even a group that no seat is in" {
   flight =
     read("rows 1 AB|C; occupied all; rule Outside in; group window; group middle; group aisle 9")
