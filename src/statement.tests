@@ -3,6 +3,33 @@ test "comments, blank lines, CR LF and a byte-order mark are skipped" {
     == [Statement { file: "f", line: 3, keyword: :party, words: ["1A", "1B"] }]
 }
 
+table Ending | text: Str {
+  lf         | "\n"
+  cr_lf      | "\r\n"
+  cr         | "\r"
+}
+
+type Line = blank | comment | plain | commented
+
+test "each line is read, with its own number, however the lines end" (lines: List<(Line, Ending)>) {
+  var text = "", expected = List<Statement>()
+  for index, (line, ending) in lines {
+    text += match line {
+      :blank => " "
+      :comment => "# early {index}"
+      :plain => "early {index}"
+      :commented => "early {index} # wheelchair"
+    }
+
+    text += ending.text
+    if line is :plain | :commented {
+      expected.push(Statement { file: "f", line: index + 1, keyword: :early, words: ["{index}"] })
+    }
+  }
+
+  expect parse_file("f", text) == expected
+}
+
 test "an unknown keyword is refused" {
   expect parse_file("f", "\nseats 1A") fails Mistake {
     message: "f:2: a line can't begin with seats, only with: rows, occupied, empty, party, early, rule, group",
