@@ -26,6 +26,7 @@
    is always called best.
 
 ## Other rules
+- A line of input may end in LF, CR LF or CR.
 - A seat that is on both the aisle and the wall is a window.
 - A passenger between two aisles uses the nearer one, or the left one if both are as near, wherever
   the rest of the party sits.

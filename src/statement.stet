@@ -33,11 +33,12 @@ pub fn Statement.patterns(self) -> List<Pattern> {
   })
 }
 
-const byte_order_mark = "\u{FEFF}"
-
 pub fn parse_file(file: Str, text: Str) -> List<Statement> {
   var statements = List<Statement>()
-  for index, line_text in text.trim_prefix(byte_order_mark).lines() {
+
+  // `lines` drops a byte-order mark, but doesn't know that a line may end in CR alone.
+  plain = text.replace("\r\n", "\n").replace("\r", "\n")
+  for index, line_text in plain.lines() {
     line = index + 1
     (code, _) = line_text.cut('#')
     words: List<Text> = code.words().map(word => copy word)
