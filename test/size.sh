@@ -23,6 +23,14 @@ printf 'rows 1-999 ABC|DEF\noccupied all\n' > longest
 grep -q '^Random  *2997\.000 ' out
 grep -q '^ *5994 .* 100\.000%$' out
 
+# A group for each seat, as in Steffen's method. That takes seconds, and the limit is many times it.
+awk 'BEGIN {
+  print "rule One by one"
+  for (n = 1; n <= 6; n++) for (row = 999; row >= 1; row--) print "group " row substr("AFBECD", n, 1)
+}' > one_by_one
+timeout 60 "$PROGRAM" --summary longest one_by_one > out || { echo "one by one: exit code $?"; exit 1; }
+grep -q '^One by one  *0\.000  *5\.000 ' out
+
 # Every passenger is in a party that is scattered over the cabin. That's refused without trying.
 awk 'BEGIN {
   print "rows 1-30 ABC|DEF\noccupied all"
