@@ -56,6 +56,9 @@ pub fn Rule.call_groups(self, parties: [Party]) -> List<List<Party>> {
   // Those who need early boarding are in the first group to board, and nobody else is.
   claim every party in parties { result[0].has(party) == party.needs_early_boarding }
 
+  // Finding a party's group searches the whole rule, which may have a group for every seat.
+  claim Rule.group_of.calls.size <= parties.size
+
   List.filled_by(@groups.size + 2, number => parties.filter(party => @group_of(party) == number))
 }
 
