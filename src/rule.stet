@@ -59,7 +59,15 @@ pub fn Rule.call_groups(self, parties: [Party]) -> List<List<Party>> {
   // Finding a party's group searches the whole rule, which may have a group for every seat.
   claim Rule.group_of.calls.size <= parties.size
 
-  List.filled_by(@groups.size + 2, number => parties.filter(party => @group_of(party) == number))
+  var groups = List.filled(@groups.size + 2, List<Party>())
+  for at, party in parties {
+    invariant @sorts_into(parties[..at], groups)
+    invariant Rule.group_of.calls.size <= at
+
+    groups[@group_of(party)].push(party)
+  }
+
+  groups
 }
 
 pub spec fn is_windows_middles_aisles(rule: Rule) -> Bool {
