@@ -92,6 +92,22 @@ test "rules that tie are all named" with scenarios {
   })
 }
 
+test "the best of four rules is named wherever it stands" with scenarios {
+  with_tool(() => {
+    for place in 0..4 {
+      var listed: List<Text> = [
+        "rule Random\ngroup all",
+        "rule Inside out\ngroup aisle\ngroup middle\ngroup window",
+        "rule Back to front\ngroup 2\ngroup 1",
+      ]
+
+      listed.insert(place, "rule Outside in\ngroup window\ngroup middle\ngroup aisle")
+      output = run_command("--summary flight -", input: listed.join("\n")).stdout
+      expect output.ends_with("\nBest rule: Outside in\n")
+    }
+  })
+}
+
 test "each kind of failure has its message and exit code" with scenarios {
   with_tool(() => {
     expect run_command("flight rules -", input: "\nparty 2B 2C")

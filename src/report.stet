@@ -96,7 +96,16 @@ fn group_sizes(score: Score) -> Text {
   own_groups.map(group => "{group.sum(party => party.seats.size)}").join(" ")
 }
 
+fn verdict(winners: [Score]) -> Text {
+  label = if winners.size == 1 { "Best rule" } else { "Best rules, tied" }
+  "{label}: {winners.map(title).join("; ")}\n"
+}
+
 pub fn comparison(scores: [Score], style: Style) -> Text {
+  // The rules that are named are the best of all that are compared.
+  claim verdict called
+  claim before verdict(winners) { winners == score.best(scores) }
+
   var rows: List<List<Text>> = [
     ["Rule", "Expected disturbances", "Expected blockages", "Group sizes"],
   ]
@@ -109,7 +118,5 @@ pub fn comparison(scores: [Score], style: Style) -> Text {
     ])
   }
 
-  winners = score.best(scores).map(title)
-  label = if winners.size == 1 { "Best rule" } else { "Best rules, tied" }
-  "{unicode.format_table(rows, [:left, :right, :right])}\n{label}: {winners.join("; ")}\n"
+  "{unicode.format_table(rows, [:left, :right, :right])}\n{verdict(score.best(scores))}"
 }
