@@ -85,6 +85,22 @@ test "--groups shows a party together and early boarding kept" with scenarios {
   })
 }
 
+test "the overview counts seats, passengers and all who board early with a companion"
+    with scenarios {
+  with_tool(() => {
+    expect run_command("--summary flight rules -", input: "empty 1D\nearly 2B\nparty 1ABC").stdout
+      .starts_with("9 passengers in 10 seats: 2 parties, 4 traveling alone, 3 boarding early\n")
+  })
+}
+
+test "--groups draws the rows from the front, with every aisle between two seats" with scenarios {
+  with_tool(() => {
+    input = "rows 10 A||K\nrows 9 A|D|K\noccupied all\nrule r\ngroup all"
+    expect run_command("--groups --summary -", input: input).stdout
+      .contains("empty):\n  9  A:1 | D:1 | K:1\n 10  A:1 | | K:1\n\n")
+  })
+}
+
 test "rules that tie are all named" with scenarios {
   with_tool(() => {
     output = run_command("flight -", input: "rule One\ngroup all\nrule Two\ngroup 1-2").stdout
