@@ -72,12 +72,10 @@ test "a party that is in the way of 40 strangers is as likely to get up for any 
   expect orders.size == 41 and orders.all(count => count == orders[0])
 }
 
-fn everyone_in_conflict(size: Size) -> Cluster {
+fn everyone_in_conflict(size: Size, disturbances: Size = 1) -> Cluster {
   var conflicts = List<Conflict>()
   for arriving in 0..size {
-    for seated in 0..arriving {
-      conflicts.push(Conflict { seated, arriving, disturbances: 1 })
-    }
+    for seated in 0..arriving { conflicts.push(Conflict { seated, arriving, disturbances }) }
   }
 
   Cluster { parties: List.filled_by(size, party => party), conflicts }
@@ -87,6 +85,27 @@ test "a cluster is only planned if the effort allows for it" {
   expect Plan.within(1, everyone_in_conflict(11)) is none
   expect Plan.within(100, everyone_in_conflict(11)) is not none
   expect Plan.within(Int.max_value(), everyone_in_conflict(30)) is none
+}
+
+test "a cluster that would be quick is still refused if it needs too much memory" {
+  expect Plan.within(1, everyone_in_conflict(10)) is not none  // Counting this takes 1.3 GB.
+  expect Plan.within(1, everyone_in_conflict(10, disturbances: 4)) is none
+  expect Plan.within(2, everyone_in_conflict(10, disturbances: 4)) is not none
+}
+
+// Party n is in the way of parties 2n + 1 and 2n + 2.
+fn binary_tree(size: Size) -> Cluster {
+  conflicts = List.filled_by(size - 1, index => {
+    Conflict { seated: index / 2, arriving: index + 1, disturbances: 1 }
+  })
+
+  Cluster { parties: List.filled_by(size, party => party), conflicts }
+}
+
+test "a cluster that needs little memory is still refused if its joins would take too long" {
+  expect Plan.within(1, binary_tree(200)) is not none  // Counting this takes 10 s and 64 MB.
+  expect Plan.within(1, binary_tree(300)) is none
+  expect Plan.within(100, binary_tree(300)) is not none
 }
 
 // Counts the orders of each set of parties that could be at the head of the line, by bit mask.
