@@ -62,14 +62,17 @@ of linked parties is estimated to need over a minute or 2 GB, that rule's odds a
 message. `--effort N` allows N times as much. The expected values and the best rule don't need
 those counts, and are always exact.
 
+`--effort` doesn't limit the time to combine the counts, which only shows in a cabin far larger than
+any aircraft's: seconds for 6,000 seats, and minutes for 24,000. `--summary` skips that work.
+
 ## What's proved, and what's tested
 
 Proved, for every input that is accepted, in any run that doesn't panic:
 - **Parties.** Each passenger is in exactly one party. A `party` line makes a party of just the
   seats that it names, and everyone else travels alone. Under every rule, all of a party gets one
   group number, the earliest of its members'.
-- **Early boarding.** A party is in the first group to board if, and only if, an `early` line names
-  one of its members.
+- **Early boarding.** A party boards before all of a rule's own groups if, and only if, an `early`
+  line names one of its members.
 - **Who gets up.** Exactly those who sit between an arriving passenger's seat and its nearest aisle,
   in center blocks too, and once for each arriving party. So nobody gets up for a passenger in
   another row, or across an aisle.
@@ -83,7 +86,8 @@ Proved, for every input that is accepted, in any run that doesn't panic:
 - **Two steps of the odds.** Two independent sets of odds are added correctly, and each number of
   disturbances is listed with its share of the counts. The odds as a whole aren't proved.
 - **What the report is given.** The seat maps and the comparison get the groups and values above,
-  and each table of odds is counted from its own rule's groups.
+  each table of odds is counted from its own rule's groups, and the last line gets the best of all
+  the rules.
 
 Checked at run time, with a panic if one is false:
 - Any odds that are counted have the proved mean, and the counts for n linked parties add up to
