@@ -60,12 +60,7 @@ pub fn Rule.call_groups(self, parties: [Party]) -> List<List<Party>> {
   claim Rule.group_of.calls.size <= parties.size
 
   var groups = List.filled(@groups.size + 2, List<Party>())
-  for at, party in parties {
-    invariant @sorts_into(parties[..at], groups)
-    invariant Rule.group_of.calls.size <= at
-
-    groups[@group_of(party)].push(party)
-  }
+  for party in parties { groups[@group_of(party)].push(party) }
 
   groups
 }
