@@ -22,7 +22,7 @@ test "the last of one group can block the first of the next, past a group that i
 }
 
 test "the averages are those of trying every line" {
-  for sample in model.samples() {
+  for sample in model.samples() + model.center_blocks() {
     outcome = sample.try_every_line()
     var total = 0
     for count, lines in outcome.lines_by_disturbances { total += count * lines }

@@ -61,15 +61,24 @@ pub fn Seat.position(self) -> Position {
   if is_by_wall or @depth() == 2 { :window } else if @depth() == 1 { :middle } else { :aisle }
 }
 
-// Whether this seat is on the shortest walk from an aisle to `target`. It's worked out from the
-// places alone, and not from the helpers that the code uses.
-pub spec fn Seat.lies_before(self, target: Seat) -> Bool {
-  (on_left, on_right) = (target.place, target.block.size - 1 - target.place)
-  @row == target.row and @block == target.block and match target.block.wall {
-    :left => @place > target.place
-    :right => @place < target.place
-    :neither => if on_left <= on_right { @place < target.place } else { @place > target.place }
+// The aisle that has fewer seats between it and the places from `first` to `last`, or the left one
+// if both have as many. A block by a wall has only one aisle.
+pub spec fn Block.nearest_aisle(self, first: Int, last: Int) -> Int {
+  (on_left, on_right) = (first, @size - 1 - last)
+  match @wall {
+    :left => @number
+    :right => @number - 1
+    :neither => if on_left <= on_right { @number - 1 } else { @number }
   }
+}
+
+// Whether this seat lies between `target` and an aisle beside its block. It's worked out from the
+// places alone, and not from the helpers that the code uses.
+pub spec fn Seat.lies_before(self, target: Seat, aisle: Int) -> Bool {
+  @row == target.row
+    and @block == target.block
+    and ((aisle == @block.number - 1 and @place < target.place)
+      or (aisle == @block.number and @place > target.place))
 }
 
 // Returns true if someone in this seat has to get up to let a passenger reach `target`.
@@ -78,7 +87,7 @@ pub fn Seat.is_in_way_of(self, target: Seat) -> Bool {
   claim if result { @row == target.row and @block.number == target.block.number }
 
   // Those in the way are exactly those between the target and its nearest aisle.
-  claim result == @lies_before(target)
+  claim result == @lies_before(target, target.block.nearest_aisle(target.place, target.place))
 
   // Only an aisle is in the way of a middle, and nothing is in the way of an aisle.
   claim if result { Int(target.position()) < Int(@position()) }

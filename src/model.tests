@@ -81,6 +81,29 @@ pub fn samples() -> List<Sample> {
   List.filled_by(300, uniform_sample) + List.filled_by(300, mixed_sample)
 }
 
+// Returns every way to seat two parties in a center block, with or without empty seats. A third
+// party sits by the left aisle, so that the blockages show who uses that one.
+pub fn center_blocks() -> List<Sample> {
+  var found = List<Sample>()
+  for size in 1..=6 {
+    layouts = Map.of_pairs([(1, "A|{"BCDEFG"[..size]}|")])
+    for seating in 0..3.pow(size) {
+      by_wall = Passenger { row: 1, column: 0, party: 0, seat_group: 1, is_early: false }
+      var passengers: List<Passenger> = [by_wall]
+      for place in 0..size {
+        party = seating / 3.pow(place) % 3
+        if party > 0 {
+          passengers.push(Passenger { ..by_wall, column: place + 2, party })
+        }
+      }
+
+      found.push(Sample { layouts, group_count: 1, passengers })
+    }
+  }
+
+  found
+}
+
 fn Sample.seat_name(self, who: Passenger) -> Text {
   "{who.row}{Char(@layouts[who.row][who.column])}"
 }
@@ -129,11 +152,24 @@ pub fn Sample.boarding_passes(self) -> Map<Text, Int> {
   Map.of(@passengers, who => (@seat_name(who), written.count(group => group <= @group(who.party))))
 }
 
-// Returns the column of the nearest aisle, looking to the left first.
+// Returns the last column of the passenger's run, going left or right by `step`. An aisle ends a
+// run, since nobody sits in its column.
+fn Sample.end_of_run(self, who: Passenger, step: Int) -> Int {
+  var end = who.column
+  while @members(who.party).any(other => other.row == who.row and other.column == end + step) {
+    end += step
+  }
+
+  end
+}
+
+// Returns the column of the aisle that is nearest to the passenger's run, looking to the left
+// first.
 fn Sample.aisle(self, who: Passenger) -> Int {
   layout = @layouts[who.row]
+  (left, right) = (@end_of_run(who, -1), @end_of_run(who, 1))
   for steps in 1..layout.size {
-    for column in [who.column - steps, who.column + steps] {
+    for column in [left - steps, right + steps] {
       if layout.get(column) == '|' { return column }
     }
   }

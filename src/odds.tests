@@ -9,7 +9,7 @@ fn chances(text: Str) -> List<(Int, Fraction)> {
 const outside_in = "rule r\ngroup window\ngroup middle\ngroup aisle"
 
 test "the odds are those of trying every line" {
-  for sample in model.samples() {
+  for sample in model.samples() + model.center_blocks() {
     tried = sample.try_every_line()
     var expected = List<Outcome>()
     for disturbances, lines in tried.lines_by_disturbances {

@@ -6,11 +6,48 @@ import ./cabin { Seat }
 // order, so its members neither disturb nor block each other.
 pub data Party { seats: List<Seat>, needs_early_boarding: Bool = false } where seats.size > 0
 
-// The members of `seated` who sit between an aisle and a seat of `arriving`.
+// Whether one of the seats is at this place in the same row and block as `seat`.
+spec fn has_place(seats: [Seat], seat: Seat, place: Int) -> Bool {
+  any other in seats {
+    other.row == seat.row and other.block == seat.block and other.place == place
+  }
+}
+
+// A run is the members of a party who sit side by side in one row of a block. This is the place at
+// which the run of `seat` ends, going left from `place`.
+spec fn run_start(seats: [Seat], seat: Seat, place: Int) -> Int {
+  decreases max(place, 0)
+
+  if place > 0 and has_place(seats, seat, place - 1) {
+    run_start(seats, seat, place - 1)
+  } else {
+    place
+  }
+}
+
+// The same, going right.
+spec fn run_end(seats: [Seat], seat: Seat, place: Int) -> Int {
+  decreases max(seat.block.size - place, 0)
+
+  if place < seat.block.size and has_place(seats, seat, place + 1) {
+    run_end(seats, seat, place + 1)
+  } else {
+    place
+  }
+}
+
+// The aisle by which the member in `seat` goes in, if the party has these seats.
+pub spec fn aisle_of(seats: [Seat], seat: Seat) -> Int {
+  seat.block.nearest_aisle(run_start(seats, seat, seat.place), run_end(seats, seat, seat.place))
+}
+
+// The members of `seated` who sit between a seat of `arriving` and the aisle that its run uses.
 pub spec fn in_the_way(seated: Party, arriving: Party) -> Int {
   claim 0 <= result <= seated.seats.size
 
-  seated.seats.count(seat => arriving.seats.any(target => seat.lies_before(target)))
+  seated.seats.count(seat => {
+    arriving.seats.any(target => seat.lies_before(target, aisle_of(arriving.seats, target)))
+  })
 }
 
 // Returns how many members of `seated` get up if `arriving` boards after them. Each gets up once,
@@ -43,7 +80,9 @@ pub spec fn is_clear_for(earlier: [Party], later: [Party]) -> Bool {
 // Whether `ahead` stands in an aisle at or before a row that `next` needs that aisle to reach.
 pub spec fn holds_up(ahead: Party, next: Party) -> Bool {
   any target in next.seats {
-    any stop in ahead.seats { stop.aisle() == target.aisle() and stop.row <= target.row }
+    any stop in ahead.seats {
+      aisle_of(ahead.seats, stop) == aisle_of(next.seats, target) and stop.row <= target.row
+    }
   }
 }
 

@@ -100,9 +100,12 @@ pub proof fn outside_in_clears_the_way(rule: Rule, parties: [Party], groups: [Li
 
   prove every seated: Seat {
     every target: Seat {
-      if seated.lies_before(target) { Int(target.position()) < Int(seated.position()) }
+      if seated.lies_before(target, target.block.nearest_aisle(target.place, target.place)) {
+        Int(target.position()) < Int(seated.position())
+      }
     }
   } by {
-    prove seated.is_in_way_of(target) == seated.lies_before(target)
+    prove seated.is_in_way_of(target)
+      == seated.lies_before(target, target.block.nearest_aisle(target.place, target.place))
   }
 }
