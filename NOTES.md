@@ -18,9 +18,6 @@
 - **Should a word that is probably a slip be refused?** `party 12 A` joins row 12 to every A seat,
   `group REST` calls the E seats, and `group 2O`, with a letter O, calls nobody. All are accepted.
   Refusing them would cost whole rows or columns in a party, and one file of rules for many cabins.
-- **Should a party in a center block go in together?** Each member chooses an aisle alone. So in
-  `ABC|DEF|GHJ`, a couple in EF makes D get up, though a couple in DE never disturbs F. The
-  alternative is for E to follow F in from the right.
 - **May the odds be left out?** The spec asks for them always. They're left out, with exit code 3,
   when too many parties are seated apart, which starts at about 25 such parties in 180 seats. The
   alternative is an estimate from random lines, which wouldn't be exact.
@@ -34,11 +31,14 @@
 5. The odds and the averages are exact: they are what trying every possible line would give.
 6. No other rule disturbs fewer people on average than the one that is called best, and some rule
    is always called best.
+7. Companions side by side in a block use one aisle, and exactly the seated strangers between that
+   aisle and their seats get up for them.
 
 ## Other rules
 - A line of input may end in LF, CR LF or CR.
 - A seat that is on both the aisle and the wall is a window.
-- A passenger between two aisles uses the nearer one, or the left one if both are as near.
+- Whether a seat is a window, a middle or an aisle goes by its own nearest aisle, whichever one its
+  passenger uses.
 - Early boarders and their whole parties form one group, in random order like any other.
 - A `party` or `early` line that names an empty seat is refused, and so is a seat in two parties.
 - A word names only the seats that the cabin has, so a range may take in missing rows, in its middle

@@ -27,6 +27,9 @@ rounded numbers, and `--groups` draws the cabin with each passenger's group.
   that row by the same aisle. There is one door, at the front.
 - A party boards as a unit, in the earliest group of any member, and doesn't get in its own way. If
   a member needs early boarding, the whole party boards before the first group.
+- Between two aisles, members of a party who sit side by side in a row are a **run**, and go in by
+  one aisle: the one with fewer seats between it and the run, empty or not, or the left one if both
+  have as many. A passenger with no companion beside them is a run of one.
 - The **best rule** has the fewest expected disturbances, and then the fewest expected blockages.
 
 ## Input
@@ -73,9 +76,10 @@ Proved, for every input that is accepted, in any run that doesn't panic:
   group number, the earliest of its members'.
 - **Early boarding.** A party boards before all of a rule's own groups if, and only if, an `early`
   line names one of its members.
-- **Who gets up.** Exactly those who sit between an arriving passenger's seat and its nearest aisle,
-  in center blocks too, and once for each arriving party. So nobody gets up for a passenger in
-  another row, or across an aisle.
+- **Which aisle.** Each run uses the aisle described above, for disturbances and blockages alike. So
+  companions side by side in a block never split up, and anyone else takes their nearest aisle.
+- **Who gets up.** Exactly those who sit between an arriving passenger's seat and that aisle, once
+  for each arriving party. So nobody gets up for a passenger in another row, or across an aisle.
 - **Both expected values** are the exact means over every possible line. src/lines.stet defines
   those lines.
 - **Windows, middles, aisles.** If all travel alone and none boards early, the rule whose groups are
@@ -98,8 +102,9 @@ Checked at run time, with a panic if one is false:
 Only tested:
 - **The odds:** finding the linked parties, counting their orders, and that separate sets are
   independent. The odds are compared with a model that boards every possible line of 600 small
-  flights, half of which mix layouts. The counting is compared with other methods on larger sets of
-  parties, and the odds of full-sized flights with a variance that is worked out separately.
+  flights, half of which mix layouts, and of every seating of two parties in a center block. The
+  counting is compared with other methods on larger sets of parties, and the odds of full-sized
+  flights with a variance that is worked out separately.
 - **Reading the input:** splitting it into lines, which seats a word such as `10-19AF` names,
   building the cabin from its `rows` lines and each rule from its `group` lines, and which inputs
   are accepted or refused.

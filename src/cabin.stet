@@ -26,32 +26,29 @@ pub type Position = window | middle | aisle
 
 pub fn Seat.name(self) -> Text { "{@row}{Char(@letter)}" }
 
-// Passengers use the nearer aisle, or the left one if both are as near.
-fn Seat.is_entered_from_left(self) -> Bool {
-  match @block.wall {
+// Returns the number of the aisle that leads to the places from `first` to `last`.
+pub fn Block.aisle_to(self, first: Count, last: Count) -> Int {
+  claim result == @nearest_aisle(first, last)
+
+  is_entered_from_left = match @wall {
     :left => false
     :right => true
-    :neither => 2 * @place < @block.size
-  }
-}
-
-// Returns the number of the aisle that leads to this seat.
-pub fn Seat.aisle(self) -> Int {
-  // It's beside the block, and no farther than the block's other aisle, if there is one.
-  claim match @block.wall {
-    :left => result == @block.number
-    :right => result == @block.number - 1
-    :neither => result == @block.number - Int(@place <= @block.size - 1 - @place)
+    :neither => first + last < @size
   }
 
-  if @is_entered_from_left() { @block.number - 1 } else { @block.number }
+  if is_entered_from_left { @number - 1 } else { @number }
 }
 
-// Returns how many seats lie between this one and its aisle.
+// Returns how many seats lie between this one and an aisle beside its block.
+fn Seat.depth_from(self, aisle: Int) -> Int {
+  if aisle < @block.number { @place } else { @block.size - 1 - @place }
+}
+
+// Returns how many seats lie between this one and its nearest aisle.
 fn Seat.depth(self) -> Int {
   claim 0 <= result <= 2
 
-  if @is_entered_from_left() { @place } else { @block.size - 1 - @place }
+  @depth_from(@block.aisle_to(@place, @place))
 }
 
 // A seat that is behind a middle counts as a window even in a center block, so that it boards
@@ -72,6 +69,8 @@ pub spec fn Block.nearest_aisle(self, first: Int, last: Int) -> Int {
   }
 }
 
+pub spec fn Seat.nearest_aisle(self) -> Int { @block.nearest_aisle(@place, @place) }
+
 // Whether this seat lies between `target` and an aisle beside its block. It's worked out from the
 // places alone, and not from the helpers that the code uses.
 pub spec fn Seat.lies_before(self, target: Seat, aisle: Int) -> Bool {
@@ -81,21 +80,28 @@ pub spec fn Seat.lies_before(self, target: Seat, aisle: Int) -> Bool {
       or (aisle == @block.number and @place > target.place))
 }
 
-// Returns true if someone in this seat has to get up to let a passenger reach `target`.
-pub fn Seat.is_in_way_of(self, target: Seat) -> Bool {
+// A passenger's way to their seat, from one of the aisles beside its block.
+pub data Walk { seat: Seat, aisle: Int } where seat.block.number - 1 <= aisle <= seat.block.number
+
+// Returns true if someone in this seat has to get up to let a passenger take this walk.
+pub fn Seat.is_in_way_of(self, walk: Walk) -> Bool {
   // Nobody is in the way of a seat in another row, or across an aisle.
-  claim if result { @row == target.row and @block.number == target.block.number }
+  claim if result {
+    @row == walk.seat.row and @block.number == walk.seat.block.number
+  }
 
-  // Those in the way are exactly those between the target and its nearest aisle.
-  claim result == @lies_before(target, target.block.nearest_aisle(target.place, target.place))
+  // Those in the way are exactly those between the seat and the aisle.
+  claim result == @lies_before(walk.seat, walk.aisle)
 
-  // Only an aisle is in the way of a middle, and nothing is in the way of an aisle.
-  claim if result { Int(target.position()) < Int(@position()) }
+  // From the nearest aisle, only an aisle is in the way of a middle, and nothing is in the way of
+  // an aisle.
+  claim if result and walk.aisle == walk.seat.nearest_aisle() {
+    Int(walk.seat.position()) < Int(@position())
+  }
 
-  @row == target.row
-    and @block == target.block
-    and @aisle() == target.aisle()
-    and @depth() < target.depth()
+  @row == walk.seat.row
+    and @block == walk.seat.block
+    and @depth_from(walk.aisle) < walk.seat.depth_from(walk.aisle)
 }
 
 pub table LayoutError | message: Str {

@@ -3,12 +3,17 @@ fn positions(layout: Str) -> Text {
   seats_in_row(1, layout).map(seat => copy seat.position().name[..1]).join("")
 }
 
+fn walk_alone(seat: Seat) -> Walk {
+  Walk { seat, aisle: seat.block.aisle_to(seat.place, seat.place) }
+}
+
 // Lists, for each seat that has any, the seats in its way, as in "A:BC B:C".
 fn obstacles(layout: Str) -> Text {
   seats = seats_in_row(1, layout)
   var found = List<Text>()
   for target in seats {
-    in_way = seats.filter(seat => seat.is_in_way_of(target)).map(seat => "{Char(seat.letter)}")
+    in_way =
+      seats.filter(seat => seat.is_in_way_of(walk_alone(target))).map(seat => "{Char(seat.letter)}")
     if not in_way.is_empty() { found.push("{Char(target.letter)}:{in_way.join("")}") }
   }
 
@@ -32,7 +37,7 @@ test "the seats in the way are those toward the nearer aisle" {
 }
 
 test "each seat is reached by one aisle" {
-  expect seats_in_row(1, "AB|DEF|JK").map(seat => seat.aisle()) == [0, 0, 0, 0, 1, 1, 1]
+  expect seats_in_row(1, "AB|DEF|JK").map(seat => walk_alone(seat).aisle) == [0, 0, 0, 0, 1, 1, 1]
 }
 
 test "a layout that can't be boarded is refused" {

@@ -16,7 +16,7 @@ pub fn seat(name: Str, layout: Str = "ABC|DEF") -> Seat {
 
 // Returns the party in seats such as "12A 12B".
 pub fn party_in(names: Str, layout: Str = "ABC|DEF") -> Party {
-  Party { seats: names.words().map(name => seat(name, layout)) }
+  Party(names.words().map(name => seat(name, layout)))
 }
 
 // Returns the rule with groups such as "window 1-3, all".

@@ -186,7 +186,7 @@ fn form_parties(statements: [Statement], seats: [Seat], occupied: Set<Seat>) -> 
 
     prove every seat: Seat { members.count_of(seat) == Int(members.has(seat)) }
     accompanied.extend(members)
-    parties.push(Party { seats: members })
+    parties.push(Party(members))
   }
 
   for at, seat in seats {
@@ -203,7 +203,7 @@ fn form_parties(statements: [Statement], seats: [Seat], occupied: Set<Seat>) -> 
 
     invariant follow_party_lines(parties, statements, seats)
 
-    if occupied.has(seat) and not accompanied.has(seat) { parties.push(Party { seats: [seat] }) }
+    if occupied.has(seat) and not accompanied.has(seat) { parties.push(Party([seat])) }
   }
 
   parties
@@ -238,7 +238,7 @@ fn read_parties(statements: [Statement], seats: [Seat]) -> List<Party> {
   unmarked = form_parties(statements, seats, occupied)
   early = read_early(statements, seats, occupied)
   parties = unmarked.map(party => {
-    Party { seats: party.seats, needs_early_boarding: party.seats.any(seat => early.has(seat)) }
+    Party(party.seats, needs_early_boarding: party.seats.any(seat => early.has(seat)))
   })
 
   prove every seat: Seat { times_in(parties, seat) == times_in(unmarked, seat) }

@@ -1,10 +1,14 @@
 // People who travel together, and what one party does to another as it boards.
 
-import ./cabin { Seat }
+import ./cabin { Seat, Walk }
 
 // Someone who travels alone is a party of one. A party boards as a unit and sorts out its own
 // order, so its members neither disturb nor block each other.
-pub data Party { seats: List<Seat>, needs_early_boarding: Bool = false } where seats.size > 0
+//
+// `walks` has each member's aisle. It's kept because every two parties are compared.
+pub type Party { pub readonly seats: List<Seat>, walks: List<Walk>, pub needs_early_boarding: Bool }
+  where seats.size > 0
+  claim are_walks_to(@walks, @seats)
 
 // Whether one of the seats is at this place in the same row and block as `seat`.
 spec fn has_place(seats: [Seat], seat: Seat, place: Int) -> Bool {
@@ -41,6 +45,53 @@ pub spec fn aisle_of(seats: [Seat], seat: Seat) -> Int {
   seat.block.nearest_aisle(run_start(seats, seat, seat.place), run_end(seats, seat, seat.place))
 }
 
+spec fn are_walks_to(walks: [Walk], seats: [Seat]) -> Bool {
+  walks.size == seats.size and every at, walk in walks {
+    walk.seat == seats[at] and walk.aisle == aisle_of(seats, walk.seat)
+  }
+}
+
+// Returns the walk to each of a party's seats.
+fn walks_to(seats: [Seat]) -> List<Walk> {
+  claim are_walks_to(result, seats)
+
+  taken = Set.of(seats.map(seat => (seat.row, seat.block, Int(seat.place))))
+  var walks = List<Walk>()
+  for done, seat in seats {
+    invariant walks.size == done and every at, walk in walks {
+      walk.seat == seats[at] and walk.aisle == aisle_of(seats, walk.seat)
+    }
+
+    prove every place: Int {
+      taken.has((seat.row, seat.block, place)) == has_place(seats, seat, place)
+    }
+
+    var first = seat.place, last = seat.place
+    while first > 0 and taken.has((seat.row, seat.block, first - 1)) {
+      invariant run_start(seats, seat, first) == run_start(seats, seat, seat.place)
+
+      first -= 1
+    }
+
+    while last < seat.block.size and taken.has((seat.row, seat.block, last + 1)) {
+      invariant run_end(seats, seat, last) == run_end(seats, seat, seat.place)
+
+      last += 1
+    }
+
+    walks.push(Walk { seat, aisle: seat.block.aisle_to(first, last) })
+  }
+
+  walks
+}
+
+pub fn Party.new(take seats: List<Seat>, needs_early_boarding: Bool = false) -> Party {
+  claim result.seats == seats and result.needs_early_boarding == needs_early_boarding
+
+  walks = walks_to(seats)
+  Party { seats, walks, needs_early_boarding }
+}
+
 // The members of `seated` who sit between a seat of `arriving` and the aisle that its run uses.
 pub spec fn in_the_way(seated: Party, arriving: Party) -> Int {
   claim 0 <= result <= seated.seats.size
@@ -61,7 +112,7 @@ pub fn disturbances(seated: Party, arriving: Party) -> Int {
     arriving.seats.any(other => other.row == seat.row and other.block.number == seat.block.number)
   })
 
-  seated.seats.count(seat => arriving.seats.any(target => seat.is_in_way_of(target)))
+  seated.seats.count(seat => arriving.walks.any(walk => seat.is_in_way_of(walk)))
 }
 
 // Whether nobody is in the way of anyone in their own group or a later one.
@@ -92,7 +143,22 @@ pub spec fn holds_up(ahead: Party, next: Party) -> Bool {
 pub fn blocks(ahead: Party, next: Party) -> Bool {
   claim result == holds_up(ahead, next)
 
-  ahead.seats.any(stop => {
-    next.seats.any(target => target.aisle() == stop.aisle() and target.row >= stop.row)
+  ahead.walks.any(stop => {
+    next.walks.any(walk => walk.aisle == stop.aisle and walk.seat.row >= stop.seat.row)
   })
+}
+
+// Companions who sit side by side never split up.
+pub proof fn companions_go_in_together(party: Party, left: Walk, right: Walk) {
+  require party.walks.has(left), party.walks.has(right)
+  require left.seat.row == right.seat.row, left.seat.block == right.seat.block
+  require left.seat.place + 1 == right.seat.place
+  claim left.aisle == right.aisle
+}
+
+// A passenger with no companion beside them takes the aisle that is nearest to their own seat.
+pub proof fn others_take_the_nearest_aisle(party: Party, seat: Seat) {
+  require not has_place(party.seats, seat, seat.place - 1)
+  require not has_place(party.seats, seat, seat.place + 1)
+  claim aisle_of(party.seats, seat) == seat.nearest_aisle()
 }

@@ -27,3 +27,19 @@ test "nobody is blocked by a passenger in the other aisle" {
   expect blocks(party_in("5A", layout), party_in("6E", layout))
   expect not blocks(party_in("5A", layout), party_in("6F", layout))
 }
+
+// Returns each member's aisle, in a cabin with a center block of six.
+fn aisles(names: Str) -> List<Int> { party_in(names, "A|BCDEFG|H").walks.map(walk => walk.aisle) }
+
+test "a whole run takes the aisle that is nearer to it, in whatever order its seats are listed" {
+  expect aisles("1D") == [0]
+  expect aisles("1F 1D 1E") == [1, 1, 1]
+  expect aisles("1E 1D") == [0, 0]
+  expect aisles("1G 1F 1E 1D 1C 1B") == [0, 0, 0, 0, 0, 0]
+}
+
+test "a gap, an aisle or another row ends a run" {
+  expect aisles("1D 1F 1G") == [0, 1, 1]
+  expect aisles("1A 1B 1G 1H") == [0, 0, 1, 1]
+  expect aisles("1D 2E 2F") == [0, 1, 1]
+}

@@ -1,6 +1,6 @@
 // Grouping rules, and the group that a rule gives each party.
 
-import ./cabin { Seat }
+import ./cabin { Seat, Walk }
 import ./party { Party }
 import ./pattern { Pattern }
 
@@ -100,12 +100,12 @@ pub proof fn outside_in_clears_the_way(rule: Rule, parties: [Party], groups: [Li
 
   prove every seated: Seat {
     every target: Seat {
-      if seated.lies_before(target, target.block.nearest_aisle(target.place, target.place)) {
+      if seated.lies_before(target, target.nearest_aisle()) {
         Int(target.position()) < Int(seated.position())
       }
     }
   } by {
-    prove seated.is_in_way_of(target)
-      == seated.lies_before(target, target.block.nearest_aisle(target.place, target.place))
+    aisle = target.nearest_aisle()
+    prove seated.is_in_way_of(Walk { seat: target, aisle }) == seated.lies_before(target, aisle)
   }
 }

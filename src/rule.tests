@@ -18,7 +18,7 @@ test "a party boards together, in the earliest group of its members" {
 }
 
 test "a party that needs early boarding comes before every group" {
-  early = Party { ..party_in("1C 1D"), needs_early_boarding: true }
+  early = Party([seat("1C"), seat("1D")], needs_early_boarding: true)
   expect rule_of(each("window, middle, aisle", "all", "9, 1"))
       .call_groups([party_in("9A"), early])[0]
     == [early]
