@@ -248,6 +248,18 @@ test "companions across an aisle or in another row aren't in one run" with scena
   })
 }
 
+test "a range that would drop a companion or an early boarder is refused" with scenarios {
+  rule = "rule Free for all\ngroup all\n"
+  with_tool(() => {
+    expect run_command("--summary -", input: "rows 1-3 ABC|DEF\noccupied all\nparty 3-4A\n{rule}")
+      == CommandResult { exit_code: 1, stderr: "standup: -:3: 3-4A names no seat in row 4\n" }
+
+    cabin = "rows 1-3 AC|DF\nrows 4-9 ABC|DEF\n"
+    expect run_command("--summary -", input: "{cabin}occupied all\nearly 3-4B\n{rule}")
+      == CommandResult { exit_code: 1, stderr: "standup: -:4: 3-4B names no seat in row 3\n" }
+  })
+}
+
 // Thirteen parties, of which every two sit side by side in some row.
 fn tangled_flight() -> Text {
   var parties: List<Text> = List.filled(13, "party"), row = 0
