@@ -62,23 +62,29 @@ test "mistakes in the passengers" {
     == "f:4: 1B is already in another party"
 }
 
-// There is no row 3, and only row 4 has a B.
-const gapped_cabin = "rows 1-2 A|C; rows 4 AB|C"
-const gapped_seats: List<Text> = ["1A", "1C", "2A", "2C", "4A", "4B", "4C"]
+// There is no row 3, and row 2 has no B. The B seats are aisles, and all the others are windows.
+const gapped_cabin = "rows 1 AB|C; rows 2 A|C; rows 4 AB|C"
+const gapped_seats: List<Text> = ["1A", "1B", "1C", "2A", "2C", "4A", "4B", "4C"]
 
-test "a range names the seats that the cabin has in it, and needs one for each of its letters" {
+fn row_of(name: Str) -> Int { Int(name[0] - '0') }
+
+// It needs a seat for each of its letters, and on a `party` or `early` line for each of its ends.
+test "a range names the seats that the cabin has in it, or is refused" {
+  (position, letters_there) = each(("", "ABC"), ("window:", "AC"), ("aisle:", "B"))
   for first in 1..=6 {
     for last in first..=6 {
       for letters in ["", "A", "B", "AB", "AD"] {
-        word = "{first}-{last}{letters}"
+        word = "{position}{first}-{last}{letters}"
         named = gapped_seats.filter(name => {
-          first <= Int(name[0] - '0') <= last and (letters.is_empty() or letters.has(name[1]))
+          first <= row_of(name) <= last
+            and letters_there.has(name[1])
+            and (letters.is_empty() or letters.has(name[1]))
         })
 
         if named.is_empty() or letters.bytes.any(letter => named.all(name => name[1] != letter)) {
           for keyword in ["occupied", "empty", "party", "early"] {
             expect mistake_in("{gapped_cabin}; occupied all; {keyword} 1A {word}")
-              == "f:4: {word} names a seat that isn't in the cabin"
+              == "f:5: {word} names a seat that isn't in the cabin"
           }
 
           continue
@@ -88,6 +94,17 @@ test "a range names the seats that the cabin has in it, and needs one for each o
         expect parties_in("{gapped_cabin}; occupied {word}") == named.join(" ")
         expect parties_in("{start}; empty {word}")
           == gapped_seats.filter(name => not named.has(name)).join(" ")
+
+        if [first, last].first_where(row => not named.map(row_of).has(row)) is some(row) {
+          for keyword in ["party", "early"] {
+            // It's no help that another word names a seat in that row.
+            expect mistake_in("{start}; {keyword} 2A {word}")
+              == "f:5: {word} names no seat in row {row}"
+          }
+
+          continue
+        }
+
         expect parties_in("{start}; party {word}").words().has(named.join("+"))
         expect parties_in("{start}; early {word}")
           == gapped_seats.map(name => if named.has(name) { "{name}*" } else { name }).join(" ")
@@ -96,13 +113,14 @@ test "a range names the seats that the cabin has in it, and needs one for each o
   }
 }
 
-test "a range may span a missing row, or run past the last" {
+test "a range may span a missing row, and run past the last unless it names people" {
   expect parties_in("rows 12 A|; rows 14 A|; occupied all; party 12-14A") == "12A+14A"
-  expect parties_in("rows 1-3 A|; occupied all; party 3-4A") == "1A 2A 3A"
+  expect parties_in("rows 1-3 A|; occupied 3-4A") == "3A"
+  expect mistake_in("rows 1-3 A|; occupied all; party 3-4A") == "f:3: 3-4A names no seat in row 4"
 }
 
 test "a group may name seats that the cabin lacks" {
-  expect mistake_in("{gapped_cabin}; occupied all; rule r; group 3 1B 5-6 D; group all")
+  expect mistake_in("{gapped_cabin}; occupied all; rule r; group 3 2B 5-6 D; group all")
     == "no mistake"
 }
 
