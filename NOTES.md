@@ -12,9 +12,6 @@
 - **Which group does a party get when its seats are in several?** The earliest.
 - **Which rule is best?** The one with the fewest expected disturbances, and then the fewest
   expected blockages. The spec gives no rate of exchange between the two.
-- **Should a range have to begin and end on rows that exist?** It needn't, so `occupied 1-99` suits
-  any cabin. But a slip such as `party 3-4A`, where row 3 is the last, makes a party of one.
-  The alternative is to refuse such a range on a `party` or `early` line, as `party 3A 4A` is.
 - **Should a word that is probably a slip be refused?** `party 12 A` joins row 12 to every A seat,
   `group REST` calls the E seats, and `group 2O`, with a letter O, calls nobody. All are accepted.
   Refusing them would cost whole rows or columns in a party, and one file of rules for many cabins.
@@ -41,10 +38,11 @@
   passenger uses.
 - Early boarders and their whole parties form one group, in random order like any other.
 - A `party` or `early` line that names an empty seat is refused, and so is a seat in two parties.
-- A word names only the seats that the cabin has, so a range may take in missing rows, in its middle
-  or at its ends, and rows that lack one of its letters. A line is refused if one of its words names
-  no seat at all, or has a letter that none of that word's seats has. A `group` is never refused for
-  that.
+- A word names only the seats that the cabin has, so a range may take in missing rows, and rows that
+  lack one of its letters. A line is refused if one of its words names no seat at all, or has a
+  letter that none of that word's seats has. A `group` is never refused for that.
+- On a `party` or `early` line, one named seat is enough for each end of a range. So `party 3-4AB`
+  is accepted where row 3 has an A but no B.
 - Letters that spell `all`, `window`, `middle` or `aisle`, as in `ALL` or `1-9WINDOWS`, are refused
   on any line.
 - A rule that leaves an occupied seat out of all its groups is refused, even if that passenger

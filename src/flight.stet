@@ -149,6 +149,16 @@ fn read_occupied(statements: [Statement], seats: [Seat]) -> Set<Seat> {
   seats_listed(statements, :occupied, seats).difference(seats_listed(statements, :empty, seats))
 }
 
+// A `party` or `early` line names particular people, so a slip there would change who travels.
+fn refuse_slips(statement: Statement, seats: [Seat]) {
+  for index, pattern in statement.patterns() {
+    word = statement.words[index]
+    if pattern.missing_end(seats) is some(row) {
+      fail statement.mistake("{word} names no seat in row {row}")
+    }
+  }
+}
+
 fn passengers_named(statement: Statement, seats: [Seat], occupied: Set<Seat>) -> List<Seat> {
   claim if succeeds { result == seats.filter(seat => statement.names(seat)) }
   claim if succeeds {
@@ -156,6 +166,7 @@ fn passengers_named(statement: Statement, seats: [Seat], occupied: Set<Seat>) ->
   }
 
   named = seats_named(statement, seats)
+  refuse_slips(statement, named)
   if named.first_where(seat => not occupied.has(seat)) is some(seat) {
     fail statement.mistake("{seat.name()} isn't occupied")
   }

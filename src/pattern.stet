@@ -20,6 +20,14 @@ pub fn Pattern.is_found_in(self, seats: [Seat]) -> Bool {
     and @letters.all(letter => seats.any(seat => seat.letter == letter and @matches(seat)))
 }
 
+// Returns the first or last row of the pattern's range, if it matches no seat there.
+pub fn Pattern.missing_end(self, seats: [Seat]) -> Row? {
+  rows = try @rows
+  [rows.first, rows.last].first_where(
+    row => not seats.any(seat => seat.row == row and @matches(seat))
+  )
+}
+
 fn parse_row(text: Str) -> Row? { Row.of(try text.parse_digits(10)) }
 
 // Reads "12" or "10-19".
