@@ -260,6 +260,16 @@ test "a range that would drop a companion or an early boarder is refused" with s
   })
 }
 
+test "a stray space doesn't make a party of nineteen" with scenarios {
+  with_tool(() => {
+    input = "rows 1-14 ABC|DEF\noccupied all\nparty 12 A\nrule Free for all\ngroup all\n"
+    expect run_command("--summary -", input: input) == CommandResult {
+      exit_code: 1,
+      stderr: "standup: -:3: A needs a row, as in 12A or window:10-19\n",
+    }
+  })
+}
+
 // Thirteen parties, of which every two sit side by side in some row.
 fn tangled_flight() -> Text {
   var parties: List<Text> = List.filled(13, "party"), row = 0
