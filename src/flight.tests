@@ -119,6 +119,42 @@ test "a range may span a missing row, and run past the last unless it names peop
   expect mistake_in("rows 1-3 A|; occupied all; party 3-4A") == "f:3: 3-4A names no seat in row 4"
 }
 
+test "any word but `all` needs a row on a party or early line, and on no other" {
+  start = "rows 1-3 ABC|DEF; occupied all"
+  letter_count = each(0..=2)
+  for (position, letters) in [("", "AF"), ("window", "AF"), ("middle", "BE"), ("aisle", "CD")] {
+    for rows in ["", "2", "1-3"] {
+      area = rows + letters[..letter_count]
+      word = if position.is_empty() or area.is_empty() {
+        position + area
+      } else {
+        "{position}:{area}"
+      }
+
+      if word.is_empty() { continue }
+
+      for words in [copy word, "1 {word}", "{word} 1", "all {word}"] {
+        for keyword in Keyword.all.filter(keyword => keyword is not :rows | :rule) {
+          expected: Text = if rows.is_empty() and keyword is :party | :early {
+            "f:5: {word} needs a row, as in 12A or window:10-19"
+          } else {
+            "no mistake"
+          }
+
+          expect mistake_in("{start}; rule r; group all; {keyword.name} {words}") == expected
+        }
+      }
+    }
+  }
+
+  expect parties_in("rows 1-2 A|; occupied all; party all; early all") == "1A+2A*"
+}
+
+test "a word without a row is what's refused, even if it takes in an empty seat" {
+  expect mistake_in("rows 1-2 A|B; occupied all; empty 1A; {each("party", "early")} 2 A")
+    == "f:4: A needs a row, as in 12A or window:10-19"
+}
+
 test "a group may name seats that the cabin lacks" {
   expect mistake_in("{gapped_cabin}; occupied all; rule r; group 3 2B 5-6 D; group all")
     == "no mistake"
