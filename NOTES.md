@@ -12,9 +12,9 @@
 - **Which group does a party get when its seats are in several?** The earliest.
 - **Which rule is best?** The one with the fewest expected disturbances, and then the fewest
   expected blockages. The spec gives no rate of exchange between the two.
-- **Should a word that is probably a slip be refused?** `party 12 A` joins row 12 to every A seat,
-  `group REST` calls the E seats, and `group 2O`, with a letter O, calls nobody. All are accepted.
-  Refusing them would cost whole rows or columns in a party, and one file of rules for many cabins.
+- **Should a `group` word that is probably a slip be refused?** `group REST` calls the E seats, and
+  `group 2O`, with a letter O, calls nobody. Refusing them would cost one file of rules for many
+  cabins.
 - **May the odds be left out?** The spec asks for them always. They're left out, with exit code 3,
   when too many parties are seated apart, which starts at about 25 such parties in 180 seats. The
   alternative is an estimate from random lines, which wouldn't be exact.
@@ -42,7 +42,8 @@
   lack one of its letters. A line is refused if one of its words names no seat at all, or has a
   letter that none of that word's seats has. A `group` is never refused for that.
 - On a `party` or `early` line, one named seat is enough for each end of a range. So `party 3-4AB`
-  is accepted where row 3 has an A but no B.
+  is accepted where row 3 has an A but no B. A range after a position needs its ends too, so
+  `early window:1-30` is refused in a cabin of 14 rows.
 - Letters that spell `all`, `window`, `middle` or `aisle`, as in `ALL` or `1-9WINDOWS`, are refused
   on any line.
 - A rule that leaves an occupied seat out of all its groups is refused, even if that passenger

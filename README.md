@@ -50,8 +50,8 @@ order, except that a rule's groups follow it.
 SEATS is any number of words such as `12A`, `12ABC`, `12`, `10-19`, `10-19AF`, `AF`, `window`,
 `middle`, `aisle`, `window:10-19` and `all`. A range skips any rows that the cabin lacks.
 
-`party` and `early` lines name particular people. On them, a range's first row and its last must
-each hold a seat that the word names.
+`party` and `early` lines name particular people. On them, every word but `all` must give a row, and
+a range's first row and its last must each hold a seat that the word names.
 
 The exit code is 1 for a mistake in the input, 2 for a bad option or a failed read or write, and 3
 if some odds weren't counted.

@@ -153,6 +153,10 @@ fn read_occupied(statements: [Statement], seats: [Seat]) -> Set<Seat> {
 fn refuse_slips(statement: Statement, seats: [Seat]) {
   for index, pattern in statement.patterns() {
     word = statement.words[index]
+    if pattern.lacks_rows() {
+      fail statement.mistake("{word} needs a row, as in 12A or window:10-19")
+    }
+
     if pattern.missing_end(seats) is some(row) {
       fail statement.mistake("{word} names no seat in row {row}")
     }

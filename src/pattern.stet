@@ -20,6 +20,10 @@ pub fn Pattern.is_found_in(self, seats: [Seat]) -> Bool {
     and @letters.all(letter => seats.any(seat => seat.letter == letter and @matches(seat)))
 }
 
+// Returns true for a word such as A, window or aisle:CD, which runs the length of the cabin without
+// saying so, as `all` does.
+pub fn Pattern.lacks_rows(self) -> Bool { @rows is none and self != Pattern {} }
+
 // Returns the first or last row of the pattern's range, if it matches no seat there.
 pub fn Pattern.missing_end(self, seats: [Seat]) -> Row? {
   rows = try @rows
