@@ -101,6 +101,39 @@ test "--groups draws the rows from the front, with every aisle between two seats
   })
 }
 
+test "--groups draws an aisle at the end of a row" with scenarios {
+  input = """
+    rows 12 ABC|
+    rows 14 ABC|DEF
+    occupied 1-99ABC
+    party 12-14A
+    early 12-14C
+    rule Back first
+    group 14-99 K
+    group all
+    """
+
+  expected = """
+    6 passengers in 9 seats: 1 party, 4 traveling alone, 2 boarding early
+
+    Rule: Back first
+    Group of each seat (0 boards early, - is empty):
+     12  A:1 B:2 C:0 |
+     14  A:1 B:1 C:0 | D:- E:- F:-
+
+    Rule        Expected disturbances  Expected blockages  Group sizes
+    Back first                    9/2                   3  3 1
+
+    Best rule: Back first
+
+    """
+
+  with_tool(() => {
+    expect run_command("--summary --groups --exact -", input: input)
+      == CommandResult { stdout: expected }
+  })
+}
+
 test "rules that tie are all named" with scenarios {
   with_tool(() => {
     output = run_command("flight -", input: "rule One\ngroup all\nrule Two\ngroup 1-2").stdout
