@@ -353,6 +353,12 @@ fn printed_passes(rows: [Str]) -> Map<Text, Int> {
   passes
 }
 
+// Reads a row of a printed seat map back into its number and layout, as in "12 ABC|DEF".
+fn printed_layout(row: Str) -> Text {
+  words = row.words().list()
+  "{words[0]} {words[1..].map(word => word[..1]).join("")}"
+}
+
 test "the printed groups, odds and averages are those of trying every line" with scenarios {
   with_tool(() => {
     for sample in model.samples() {
@@ -362,6 +368,7 @@ test "the printed groups, odds and averages are those of trying every line" with
         ran.stdout.lines().split_where(line => line.is_empty()) else panic("{ran.stdout}")
 
       expect printed_passes(seat_map[2..]) == sample.boarding_passes()
+      expect seat_map[2..].map(printed_layout) == sample.cabin()
 
       tried = sample.try_every_line()
       var rows = List<Text>(), so_far = 0, total = 0

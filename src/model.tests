@@ -108,6 +108,11 @@ fn Sample.seat_name(self, who: Passenger) -> Text {
   "{who.row}{Char(@layouts[who.row][who.column])}"
 }
 
+// Lists the rows from the front, each as in "12 ABC|DEF".
+pub fn Sample.cabin(self) -> List<Text> {
+  @layouts.keys().sorted().map(row => "{row} {@layouts[row]}")
+}
+
 // Writes a line of input, unless it would name no seats.
 fn Sample.line(self, keyword: Str, is_named: fn(Passenger) -> Bool) -> Text {
   names = @passengers.filter(is_named).map(who => @seat_name(who))
