@@ -49,6 +49,7 @@
 - A rule that leaves an occupied seat out of all its groups is refused, even if that passenger
   would board early or with a companion.
 - Rules are compared on exact values, so two that print alike when rounded may not tie.
+- The seat map leaves out a row that has no seats, such as `rows 13 |`.
 - A chance is never printed as 0% or 100% unless it's exactly that.
 - `--effort` applies to each set of linked parties, and goes by an estimate that is the same on
   every machine.

@@ -111,6 +111,6 @@ Only tested:
 - **Reading the input:** splitting it into lines, which seats a word such as `10-19AF` names,
   building the cabin from its `rows` lines and each rule from its `group` lines, and which inputs
   are accepted or refused.
-- **Writing the report** as text, with its rounding. For those 600 flights, the printed groups,
-  odds and expected values are read back and compared with the model's.
+- **Writing the report** as text, with its rounding. For those 600 flights, the printed layouts,
+  groups, odds and expected values are read back and compared with the model's.
 - The estimate behind `--effort`.

@@ -7,7 +7,7 @@ import ./rule { Rule }
 import ./statement { Keyword, Mistake, Statement }
 
 // The seats are in order from the front left. Each occupied one belongs to exactly one party.
-pub data Flight { seats: List<Seat>, parties: List<Party>, rules: List<Rule> }
+pub data Flight { seats: List<Seat>, aisle_count: Int, parties: List<Party>, rules: List<Rule> }
 
 pub fn Flight.passenger_count(self) -> Int { @parties.sum(party => party.seats.size) }
 
@@ -70,8 +70,9 @@ fn with_keyword(statements: [Statement], keyword: Keyword) -> List<Statement> {
   statements.filter(statement => statement.keyword == keyword)
 }
 
-fn read_cabin(statements: [Statement]) -> List<Seat> {
-  claim if succeeds { cabin.has_no_repeats(result) }
+// Returns the seats, and the number of aisles that every row has.
+fn read_cabin(statements: [Statement]) -> (List<Seat>, Int) {
+  claim if succeeds { cabin.has_no_repeats(result.0) }
 
   var seats = List<Seat>(), rows_seen = Set<Int>(), aisle_count: Int? = none
   for statement in with_keyword(statements, :rows) {
@@ -103,7 +104,7 @@ fn read_cabin(statements: [Statement]) -> List<Seat> {
     fail Mistake { message: "the cabin has no seats: add a line such as: rows 1-30 ABC|DEF" }
   }
 
-  seats.sorted_by(seat => seat.row)
+  (seats.sorted_by(seat => seat.row), aisle_count else panic("seats without a layout"))
 }
 
 fn seats_named(statement: Statement, seats: [Seat]) -> List<Seat> {
@@ -316,8 +317,8 @@ pub fn assemble(statements: [Statement]) -> Flight {
     result.rules.size > 0 and all_cover(result.rules, result.parties)
   }
 
-  seats = read_cabin(statements)
+  (seats, aisle_count) = read_cabin(statements)
   parties = read_parties(statements, seats)
   rules = read_rules(statements, parties)
-  Flight { seats, parties, rules }
+  Flight { seats, aisle_count, parties, rules }
 }

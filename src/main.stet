@@ -49,9 +49,9 @@ fn run(options: Options) -> Exit {
     last flight.assemble(_) returned assembled and score.are_for(compared, assembled)
   }
 
-  claim before report.seat_map(seats, drawn) {
+  claim before report.seat_map(shown, drawn) {
     last flight.assemble(_) returned assembled
-      and seats == assembled.seats
+      and shown == assembled
       and any rule in assembled.rules { drawn.is_for(rule, assembled.parties) }
   }
 
@@ -73,7 +73,7 @@ fn run(options: Options) -> Exit {
   var exit = Exit.success
   for scored in scores {
     var sections = List<Text>()
-    if options.groups { sections.push(report.seat_map(today.seats, scored)) }
+    if options.groups { sections.push(report.seat_map(today, scored)) }
     if not options.summary {
       sections.push(
         report.odds_table(odds.of_boarding(scored.groups, options.effort), style) catch tangle {

@@ -2,7 +2,6 @@
 
 import printf
 import unicode
-import ./cabin { Seat }
 import ./flight { Flight }
 import ./fraction { Fraction }
 import ./odds { Odds, TooTangled }
@@ -38,10 +37,10 @@ pub fn overview(flight: Flight) -> Text {
 pub fn heading(score: Score) -> Text { "Rule: {title(score)}\n" }
 
 // Draws the cabin with the group number on each passenger's boarding pass.
-pub fn seat_map(seats: [Seat], score: Score) -> Text {
+pub fn seat_map(flight: Flight, score: Score) -> Text {
   passes = score.passes()
   var text = "Group of each seat (0 boards early, - is empty):\n"
-  for row in seats.chunks_by(seat => seat.row) {
+  for row in flight.seats.chunks_by(seat => seat.row) {
     text += "{row[0].row}".pad_start(3) + " "
     var block = 0
     for seat in row {
@@ -50,7 +49,7 @@ pub fn seat_map(seats: [Seat], score: Score) -> Text {
       block = seat.block.number
     }
 
-    text += "\n"
+    text += " |".repeat(flight.aisle_count - block) + "\n"
   }
 
   text
