@@ -93,6 +93,41 @@ test "the overview counts seats, passengers and all who board early with a compa
   })
 }
 
+test "the overview writes thousands with a comma" with scenarios {
+  input = """
+    rows 1-200 ABC|DEF
+    occupied all
+    early 1-170
+    rule Outside in
+    group window
+    group middle
+    group aisle
+    """
+
+  expected = """
+    1,200 passengers in 1,200 seats: 0 parties, 1,200 traveling alone, 1,020 boarding early
+
+    Rule        Expected disturbances  Expected blockages  Group sizes
+    Outside in                510.000             604.033  60 60 60
+
+    Best rule: Outside in
+
+    """
+
+  with_tool(() => {
+    expect run_command("--summary -", input: input) == CommandResult { stdout: expected }
+  })
+}
+
+test "all five of the overview's counts have the comma" with scenarios {
+  couples = List.filled_by(500, index => "party {index + 1}AB\nparty {index + 1}EF\n").join("")
+  input = "rows 1-500 ABC|DEF\noccupied all\nearly 1-500A\n{couples}rule r\ngroup all"
+  with_tool(() => {
+    expect run_command("--summary -", input: input).stdout.lines()[0]
+      == "3,000 passengers in 3,000 seats: 1,000 parties, 1,000 traveling alone, 1,000 boarding early"
+  })
+}
+
 test "--groups draws the rows from the front, with every aisle between two seats" with scenarios {
   with_tool(() => {
     input = "rows 10 A||K\nrows 9 A|D|K\noccupied all\nrule r\ngroup all"
