@@ -31,7 +31,7 @@ pub fn overview(flight: Flight) -> Text {
   parties = flight.parties.count(party => party.seats.size > 1).with_noun("party", "parties")
   alone = flight.parties.count(party => party.seats.size == 1)
   early = flight.parties.filter(party => party.needs_early_boarding).sum(party => party.seats.size)
-  "{passengers} in {seats}: {parties}, {alone} traveling alone, {early} boarding early\n"
+  "{passengers} in {seats}: {parties}, {alone.with_commas()} traveling alone, {early.with_commas()} boarding early\n"
 }
 
 pub fn heading(score: Score) -> Text { "Rule: {title(score)}\n" }
