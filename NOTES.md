@@ -1,23 +1,8 @@
 # Notes
 
 ## Open questions about the spec
-- **Early boarding can spoil the zero of windows, middles, aisles.** The spec promises both, but an
-  early boarder in an aisle seat is seated before the window passenger. Early boarding wins, and
-  those disturbances are counted. The zero holds when nobody boards early.
-- **That zero needs at most three seats between an aisle and a wall,** since two middles would
-  share a group. So a cabin with a seat that is more than two seats from an aisle is refused, and
-  the center of a block of five counts as a window.
-- **What is one disturbance?** One seated passenger getting up for one arriving party. Someone who
-  lets a couple in counts once, and someone who gets up for two strangers in turn counts twice.
-- **Which group does a party get when its seats are in several?** The earliest.
-- **Which rule is best?** The one with the fewest expected disturbances, and then the fewest
-  expected blockages. The spec gives no rate of exchange between the two.
-- **Should a `group` word that is probably a slip be refused?** `group REST` calls the E seats, and
-  `group 2O`, with a letter O, calls nobody. Refusing them would cost one file of rules for many
-  cabins.
-- **May the odds be left out?** The spec asks for them always. They're left out, with exit code 3,
-  when too many parties are seated apart, which starts at about 25 such parties in 180 seats. The
-  alternative is an estimate from random lines, which wouldn't be exact.
+- **Is `early window:1-30` accepted in a cabin of 14 rows?** No. The word gives its rows, but like
+  any range on a `party` or `early` line it needs a seat in its last row. `window:1-14` is accepted.
 
 ## Rules that must always hold
 1. A traveling party is never split between groups.
@@ -32,6 +17,17 @@
    aisle and their seats get up for them.
 
 ## Other rules
+- Early boarding wins over the zero of windows, middles, aisles. An early boarder in an aisle seat is
+  seated before the window passenger, and those disturbances are counted.
+- No seat is more than two seats from an aisle, or two middles would share a group. A cabin that has
+  one is refused, and the center of a block of five counts as a window.
+- A disturbance is one seated passenger getting up for one arriving party. Someone who lets a couple
+  in counts once, and someone who gets up for two strangers in turn counts twice.
+- A party whose seats are in several groups takes the earliest.
+- The best rule has the fewest expected disturbances. Blockages only break ties.
+- The odds may be left out, with exit code 3, and are never estimated. That starts at about 25
+  parties seated apart in 180 seats.
+- A `group` word may name no seat, so that one file of rules suits many cabins.
 - A line of input may end in LF, CR LF or CR.
 - A seat that is on both the aisle and the wall is a window.
 - Whether a seat is a window, a middle or an aisle goes by its own nearest aisle, whichever one its
@@ -39,11 +35,10 @@
 - Early boarders and their whole parties form one group, in random order like any other.
 - A `party` or `early` line that names an empty seat is refused, and so is a seat in two parties.
 - A word names only the seats that the cabin has, so a range may take in missing rows, and rows that
-  lack one of its letters. A line is refused if one of its words names no seat at all, or has a
-  letter that none of that word's seats has. A `group` is never refused for that.
+  lack one of its letters. Any line but a `group` is refused if one of its words names no seat at
+  all, or has a letter that none of that word's seats has.
 - On a `party` or `early` line, one named seat is enough for each end of a range. So `party 3-4AB`
-  is accepted where row 3 has an A but no B. A range after a position needs its ends too, so
-  `early window:1-30` is refused in a cabin of 14 rows.
+  is accepted where row 3 has an A but no B.
 - Letters that spell `all`, `window`, `middle` or `aisle`, as in `ALL` or `1-9WINDOWS`, are refused
   on any line.
 - A rule that leaves an occupied seat out of all its groups is refused, even if that passenger

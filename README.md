@@ -53,6 +53,9 @@ SEATS is any number of words such as `12A`, `12ABC`, `12`, `10-19`, `10-19AF`, `
 `party` and `early` lines name particular people. On them, every word but `all` must give a row, and
 a range's first row and its last must each hold a seat that the word names.
 
+A `group` word may name no seat, so that one file of rules suits many cabins. A slip such as
+`group REST`, which calls the E seats, is therefore accepted. `--groups` shows it.
+
 The exit code is 1 for a mistake in the input, 2 for a bad option or a failed read or write, and 3
 if some odds weren't counted.
 
