@@ -31,6 +31,18 @@ awk 'BEGIN {
 timeout 60 "$PROGRAM" --summary longest one_by_one > out || { echo "one by one: exit code $?"; exit 1; }
 grep -q '^One by one  *0\.000  *5\.000 ' out
 
+# The largest cabin, in two parties that run its whole length. EFGH is a run in the middle of its
+# block, and goes in from the left. So D gets up in all 999 rows or in none, and I never does.
+cat > widest <<END
+rows 1-999 ABC|DEFGHI|JKLMNO|PQRSTU|VW|XYZ
+occupied all
+party 1-999EFGH
+party 1-999ABCDIJKLMNOPQRSTUVWXYZ
+END
+timeout 60 "$PROGRAM" widest rules > out || { echo "widest: exit code $?"; exit 1; }
+grep -q '^25,974 passengers in 25,974 seats: 2 parties' out
+grep -q '^Random  *499\.500 ' out
+
 # Every passenger is in a party that is scattered over the cabin. That's refused without trying.
 awk 'BEGIN {
   print "rows 1-30 ABC|DEF\noccupied all"
