@@ -17,8 +17,8 @@
    aisle and their seats get up for them.
 
 ## Other rules
-- Early boarding wins over the zero of windows, middles, aisles. An early boarder in an aisle seat is
-  seated before the window passenger, and those disturbances are counted.
+- Early boarding wins over the zero of windows, middles, aisles. An early boarder in an aisle seat
+  is seated before the window passenger, and those disturbances are counted.
 - No seat is more than two seats from an aisle, or two middles would share a group. A cabin that has
   one is refused, and the center of a block of five counts as a window.
 - A disturbance is one seated passenger getting up for one arriving party. Someone who lets a couple
