@@ -1,8 +1,8 @@
 # Notes
 
 ## Open questions about the spec
-- **Is `early window:1-30` accepted in a cabin of 14 rows?** No. The word gives its rows, but like
-  any range on a `party` or `early` line it needs a seat in its last row. `window:1-14` is accepted.
+- **Is a mistake in a file's cabin refused if every flight there has `rows` of its own?** No. The
+  ticket refuses a flight that would be refused alone, and no flight uses those lines.
 
 ## Rules that must always hold
 1. A traveling party is never split between groups.
@@ -12,9 +12,13 @@
    nobody boards early.
 5. The odds and the averages are exact: they are what trying every possible line would give.
 6. No other rule disturbs fewer people on average than the one that is called best, and some rule
-   is always called best.
+   is always called best. That holds for one flight, and over a schedule.
 7. Companions side by side in a block use one aisle, and exactly the seated strangers between that
    aisle and their seats get up for them.
+8. A schedule's odds and averages are exactly its flights' own, weighted by their departures. Every
+   flight counts, and their order changes none of those numbers.
+9. A flight in a schedule has just the numbers that it would have alone, and these rules hold on it.
+   No party, early boarder or empty seat carries over to another flight.
 
 ## Other rules
 - Early boarding wins over the zero of windows, middles, aisles. An early boarder in an aisle seat
@@ -38,7 +42,8 @@
   lack one of its letters. Any line but a `group` is refused if one of its words names no seat at
   all, or has a letter that none of that word's seats has.
 - On a `party` or `early` line, one named seat is enough for each end of a range. So `party 3-4AB`
-  is accepted where row 3 has an A but no B.
+  is accepted where row 3 has an A but no B. `early window:1-30` is refused in a cabin of 14 rows,
+  since it names no seat in row 30.
 - Letters that spell `all`, `window`, `middle` or `aisle`, as in `ALL` or `1-9WINDOWS`, are refused
   on any line.
 - A rule that leaves an occupied seat out of all its groups is refused, even if that passenger
@@ -48,3 +53,9 @@
 - A chance is never printed as 0% or 100% unless it's exactly that.
 - `--effort` applies to each set of linked parties, and goes by an estimate that is the same on
   every machine.
+- A flight's name is its words with one space between them, and capitals matter. `--flight` takes
+  the name in that form.
+- A `flight` line doesn't end a rule, so a `group` below it still joins the last rule in its file.
+- A mistake in the rules would refuse any flight alone, so its message names the first flight.
+- A mistake in the input, with exit code 1, comes before a `--flight` or `--groups` that doesn't
+  suit the input, with exit code 2. `--flight` exits 2 on input that isn't a schedule.
