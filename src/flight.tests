@@ -134,7 +134,9 @@ test "any word but `all` needs a row on a party or early line, and on no other" 
       if word.is_empty() { continue }
 
       for words in [copy word, "1 {word}", "{word} 1", "all {word}"] {
-        for keyword in Keyword.all.filter(keyword => keyword is not :rows | :rule) {
+        for keyword in Keyword.all.filter(
+          keyword => keyword is not :rows | :rule | :flight | :times
+        ) {
           expected: Text = if rows.is_empty() and keyword is :party | :early {
             "f:5: {word} needs a row, as in 12A or window:10-19"
           } else {

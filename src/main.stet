@@ -1,14 +1,15 @@
 // standup [OPTIONS] FILE...
 //
-// Reads a flight and some grouping rules, and reports who has to stand up under each.
+// Reads a flight or a schedule and some grouping rules, and reports who has to stand up under each.
 
 import cli
 import io
 import system
 import ./cost { Effort }
-import ./flight
+import ./flight { Flight }
 import ./odds
 import ./report
+import ./schedule { Entry }
 import ./score
 import ./statement { Mistake, Statement }
 
@@ -19,40 +20,38 @@ data Options {
   groups: Bool,  // show which group each seat is in
   exact: Bool,  // print fractions, and don't round
   effort: Effort = 1,  // allow N times the usual time and memory for scattered parties
+  flight: Text?,  // report on just this flight of a schedule
 }
 
-Options is cli.Cli { files as "FILE" }
+Options is cli.Cli { files as "FILE", flight as "--flight NAME" }
 
 type Files = List<cli.FileOrDash> where it.size > 0
 
 table Exit     | code: u8 {
   success      | 0
   bad_input    | 1
+  bad_option   | 2
   io_failed    | 2
   odds_missing | 3
 }
 
-fn read_statements(files: [cli.FileOrDash]) -> List<Statement> {
-  var statements = List<Statement>()
-  for file in files {
+// An option that doesn't suit the input.
+data BadOption { message: Text }
+
+// Returns the statements of each file.
+fn read_files(files: [cli.FileOrDash]) -> List<List<Statement>> {
+  files.map(file => {
     contents = io.reader_or_stdin(file.path()).read_all()
     text = contents.utf8() else fail Mistake { message: "{file.text()}: this isn't UTF-8 text" }
-    statements.append(statement.parse_file(file.text(), text))
-  }
-
-  statements
+    statement.parse_file(file.text(), text)
+  })
 }
 
-fn run(options: Options) -> Exit {
-  // The report is given the scores of the flight that was read, and the odds of the same groups.
-  claim before report.comparison(compared, _) {
-    last flight.assemble(_) returned assembled and score.are_for(compared, assembled)
-  }
-
+fn print_flight(today: Flight, options: Options) -> Exit {
+  // The report is given the scores of this flight, and the odds of the same groups.
+  claim before report.comparison(compared, _) { score.are_for(compared, today) }
   claim before report.seat_map(shown, drawn) {
-    last flight.assemble(_) returned assembled
-      and shown == assembled
-      and any rule in assembled.rules { drawn.is_for(rule, assembled.parties) }
+    shown == today and any rule in today.rules { drawn.is_for(rule, today.parties) }
   }
 
   claim before odds.of_boarding(_, effort) { effort == options.effort }
@@ -66,7 +65,6 @@ fn run(options: Options) -> Exit {
     }
   }
 
-  today = flight.assemble(read_statements(options.files))
   scores = score.score_rules(today)
   style: report.Style = if options.exact { :exact } else { :rounded }
   io.write_stdout("{report.overview(today)}\n")
@@ -94,12 +92,45 @@ fn run(options: Options) -> Exit {
   exit
 }
 
+fn no_flight_named(name: Str) -> BadOption { BadOption { message: "no flight is named {name}" } }
+
+fn run(options: Options) -> Exit {
+  // The flight that is reported is the one that was read, or the one that --flight names.
+  claim before print_flight(shown, _) {
+    if options.flight is some(name) {
+      last schedule.read(_) returned entries
+        and any entry in entries { entry.name == name and entry.flight == shown }
+    } else {
+      last flight.assemble(_) returned assembled and shown == assembled
+    }
+  }
+
+  files = read_files(options.files)
+  if not schedule.is_in(files) {
+    statements = files.flat_map(file => file)
+    if statements.first_where(line => line.keyword is :times) is some(line) {
+      fail line.lacks_flight()
+    }
+
+    today = flight.assemble(statements)
+    if options.flight is some(name) { fail no_flight_named(name) }
+    return print_flight(today, options)
+  }
+
+  entries = schedule.read(files)
+  name = options.flight else fail BadOption { message: "a schedule needs --flight" }
+  chosen = entries.first_where(entry => entry.name == name) else fail no_flight_named(name)
+  print_flight(chosen.flight, options)
+}
+
 fn main() -> u8 {
   options = cli.read<Options>("standup") catch e { return cli.report(e) }
   exit = run(options) catch e {
     return match e {
       Mistake(mistake) =>
         io.report(Exit.bad_input.code, "standup: {system.unquoted_line(mistake.message)}")
+      BadOption(bad) =>
+        io.report(Exit.bad_option.code, "standup: {system.unquoted_line(bad.message)}")
       io.Error(cause) => io.report(Exit.io_failed.code, "standup: {cause}")
     }
   }

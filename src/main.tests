@@ -421,3 +421,145 @@ test "the printed groups, odds and averages are those of trying every line" with
     }
   })
 }
+
+const fleet_rules = """
+  rule Free for all
+  group all
+
+  rule Back to front
+  group 3-9
+  group all
+
+  rule Outside in
+  group window
+  group middle
+  group aisle
+  """
+
+const narrow_flights = """
+  rows 1 AC|DF
+  rows 2-4 ABC|DEF
+
+  flight XY 10
+  occupied all
+  empty 2B
+  party 3ABC
+  early 4C
+  times 730
+
+  flight XY 11   # a smaller aircraft stands in
+  rows 1-3 A|CD
+  occupied all
+  times 105
+
+  flight XY 12
+  occupied all
+  party 3AB
+  """
+
+const wide_flights = """
+  rows 2-3 ABC|DEFG|HJK
+
+  flight XY 900
+  times 364
+  occupied all
+  party 2EFG
+  party 3CD
+  """
+
+const fleet = "rules.txt narrow.txt wide.txt"
+
+fn with_fleet(scene: fn()) {
+  files: [(Str, [u8])] = [
+    ("rules.txt", fleet_rules),
+    ("narrow.txt", narrow_flights),
+    ("wide.txt", wide_flights),
+  ]
+  scenarios.run(main, autostart: false, files: files, scene)
+}
+
+test "--flight prints the report of that flight alone" with scenarios {
+  expected = """
+    22 passengers in 22 seats: 1 party, 20 traveling alone, 0 boarding early
+
+    Rule: Free for all
+    Group of each seat (0 boards early, - is empty):
+      1  A:1 C:1 | D:1 F:1
+      2  A:1 B:1 C:1 | D:1 E:1 F:1
+      3  A:1 B:1 C:1 | D:1 E:1 F:1
+      4  A:1 B:1 C:1 | D:1 E:1 F:1
+
+    Rule: Back to front
+    Group of each seat (0 boards early, - is empty):
+      1  A:2 C:2 | D:2 F:2
+      2  A:2 B:2 C:2 | D:2 E:2 F:2
+      3  A:1 B:1 C:1 | D:1 E:1 F:1
+      4  A:1 B:1 C:1 | D:1 E:1 F:1
+
+    Rule: Outside in
+    Group of each seat (0 boards early, - is empty):
+      1  A:1 C:3 | D:3 F:1
+      2  A:1 B:2 C:3 | D:3 E:2 F:1
+      3  A:1 B:1 C:3 | D:3 E:2 F:1
+      4  A:1 B:2 C:3 | D:3 E:2 F:1
+
+    Rule           Expected disturbances  Expected blockages  Group sizes
+    Free for all                   9.000              12.190  22
+    Back to front                  9.000              13.873  12 10
+    Outside in                     0.000              11.650  9 5 8
+
+    Best rule: Outside in
+
+    """
+
+  with_fleet(() => {
+    expect run_command("--flight 'XY 12' --groups --summary {fleet}")
+      == CommandResult { stdout: expected }
+  })
+}
+
+test "--flight checks the other flights too" with scenarios {
+  input = """
+    rows 1-2 ABC|DEF
+    flight Morning
+    occupied 1
+    flight Evening
+    occupied all
+    rule Front only
+    group 1
+    """
+
+  with_tool(() => {
+    expect run_command("--flight {each("Morning", "Noon")} -", input: input) == CommandResult {
+      exit_code: 1,
+      stderr: "standup: -:6: this rule has no group for 2A (flight Evening)\n",
+    }
+  })
+}
+
+test "--flight needs a name that some flight has" with scenarios {
+  with_fleet(() => {
+    expected = CommandResult { exit_code: 2, stderr: "standup: no flight is named XY\n" }
+    expect run_command("--flight XY {fleet}") == expected
+    expect run_command("--flight XY rules.txt -", input: passengers) == expected
+  })
+}
+
+test "a line in no flight is refused" with scenarios {
+  input = """
+    rows 1-2 ABC|DEF
+    early 1C
+    flight Morning
+    occupied all
+    rule Free for all
+    group all
+    """
+
+  message = "needs a flight line above it, in the same file\n"
+  with_tool(() => {
+    expect run_command("-", input: input)
+      == CommandResult { exit_code: 1, stderr: "standup: -:2: early {message}" }
+    expect run_command("flight rules -", input: "times 2")
+      == CommandResult { exit_code: 1, stderr: "standup: -:1: times {message}" }
+  })
+}

@@ -3,7 +3,7 @@
 import ./cabin { Seat }
 import ./pattern { Pattern }
 
-pub type Keyword = rows | occupied | empty | party | early | rule | group
+pub type Keyword = rows | occupied | empty | party | early | rule | group | flight | times
 
 pub data Statement { file: Text, line: Int, keyword: Keyword, words: List<Text> }
 
@@ -12,6 +12,10 @@ pub data Mistake { message: Text }
 
 pub fn Statement.mistake(self, message: Str) -> Mistake {
   Mistake { message: "{@file}:{@line}: {message}" }
+}
+
+pub fn Statement.lacks_flight(self) -> Mistake {
+  @mistake("{@keyword.name} needs a flight line above it, in the same file")
 }
 
 // Whether one of the statement's words is a pattern that matches the seat.

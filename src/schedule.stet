@@ -1,0 +1,84 @@
+// Splits input that has `flight` lines into its flights, and builds each as if it were alone.
+
+import ./flight { Flight }
+import ./statement { Mistake, Statement }
+
+pub type Times = Int where 1 <= it <= 9999
+
+// One of a schedule's flights, which departs `times` times.
+pub data Entry { name: Text, times: Times, flight: Flight }
+
+fn starts_flight(statement: Statement) -> Bool { statement.keyword is :flight }
+
+fn is_about_rules(statement: Statement) -> Bool { statement.keyword is :rule | :group }
+
+pub fn is_in(files: [List<Statement>]) -> Bool { files.any(file => file.any(starts_flight)) }
+
+// Returns the `rows` lines above a file's first flight, and refuses any line that needs a flight.
+fn shared_cabin(above: [Statement], has_flights: Bool) -> List<Statement> {
+  for statement in above {
+    if statement.keyword is :rows {
+      if not has_flights {
+        fail statement.mistake("these rows are in a file that has no flight")
+      }
+    } else if not is_about_rules(statement) {
+      fail statement.lacks_flight()
+    }
+  }
+
+  above.filter(statement => statement.keyword is :rows)
+}
+
+fn parse_times(words: [Text]) -> Times? {
+  [number] = words else return none
+  Times.of(try number.parse_digits(10))
+}
+
+fn read_times(lines: [Statement]) -> Times {
+  given = lines.filter(statement => statement.keyword is :times)
+  first = given.first() else return 1
+  times = parse_times(first.words)
+    else fail first.mistake("expected departures from 1 to 9999, as in: times 365")
+
+  if given.get(1) is some(second) { fail second.mistake("this flight already has a times line") }
+  times
+}
+
+// `lines` are those between the flight's own `flight` line and the next.
+fn read_entry(name: Str, lines: [Statement], cabin: [Statement], rules: [Statement]) -> Entry {
+  times = read_times(lines)
+  var alone = lines.filter(statement => not is_about_rules(statement))
+  alone.retain(statement => statement.keyword is not :times)
+  if not lines.any(statement => statement.keyword is :rows) { alone.extend(cabin) }
+  alone.extend(rules)
+  assembled = flight.assemble(alone) catch e {
+    fail Mistake { message: "{e.message} (flight {name})" }
+  }
+
+  Entry { name, times, flight: assembled }
+}
+
+// Returns the flights in the order that they're given. Each has all of the rules.
+pub fn read(files: [List<Statement>]) -> List<Entry> {
+  rules = files.flat_map(file => file.filter(is_about_rules))
+
+  // A line that is in no flight is refused first, since some flight may be wrong for the lack of
+  // it.
+  cabins = files.map(file => {
+    shared_cabin(file[..file.find_where(starts_flight) else file.size], file.any(starts_flight))
+  })
+
+  var entries = List<Entry>(), names = Set<Text>()
+  for at, file in files {
+    sections = file.split_where(starts_flight)
+    for index, heading in file.filter(starts_flight) {
+      name = heading.words.join(" ")
+      if name.is_empty() { fail heading.mistake("a flight needs a name") }
+      if names.has(name) { fail heading.mistake("another flight is named {name}") }
+      names.add(name)
+      entries.push(read_entry(name, sections[index + 1], cabins[at], rules))
+    }
+  }
+
+  entries
+}

@@ -1,0 +1,103 @@
+// Reads files named a, b and c, whose lines are separated by semicolons.
+fn entries_in(files: [Str]) -> List<Entry> {
+  read(List.filled_by(files.size, index => {
+    statement.parse_file("abc"[index..index + 1], files[index].replace(";", "\n"))
+  }))
+}
+
+fn mistake_in(files: [Str]) -> Text {
+  _ = entries_in(files) catch e { return e.message }
+  "no mistake"
+}
+
+fn alone(lines: Str) -> Flight {
+  flight.assemble(statement.parse_file("alone", lines.replace(";", "\n")))
+}
+
+const any_order = "rule r; group all"
+
+test "flights keep their order, names and departures" {
+  entries = entries_in([
+    "rows 1 A|B; flight XY \t 9 # late; times 9999; occupied all; flight B; occupied all",
+    any_order,
+    "flight b; rows 1 A|B; occupied all; times 1",
+  ])
+
+  expect entries.map(entry => "{entry.name}: {entry.times}") == ["XY 9: 9999", "B: 1", "b: 1"]
+}
+
+test "no party, early boarder or empty seat carries over to another flight" {
+  cabin = "rows 1-2 AB|C"
+  bookings: List<Text> = ["", "party 1AB", "party 1B 2C", "early 1B", "empty 1B", "empty 2C"]
+  (first, second) = ("occupied all; {each(bookings)}", "{each(bookings)}; occupied 1 2C")
+  entries = entries_in(["{cabin}; flight X; {first}; flight Y; {second}; {any_order}"])
+  expect entries.map(entry => entry.flight)
+    == [alone("{cabin}; {first}; {any_order}"), alone("{cabin}; {second}; {any_order}")]
+}
+
+test "a flight has its own rows, or else those at the top of its own file" {
+  entries = entries_in([
+    "rows 1 A|B; {any_order}; rows 2 A|C; flight W; occupied all; rows 1 D|E|F; flight X; occupied all",
+    "rows 7 G|H; flight Y; occupied all",
+  ])
+
+  cabins: List<Text> = ["rows 1 D|E|F", "rows 1 A|B; rows 2 A|C", "rows 7 G|H"]
+  expect entries.map(entry => entry.flight)
+    == cabins.map(cabin => alone("{cabin}; occupied all; {any_order}"))
+
+  expect mistake_in(["rows 1 A|B; flight X; occupied all; {any_order}", "flight Y; occupied all"])
+    == "the cabin has no seats: add a line such as: rows 1-30 ABC|DEF (flight Y)"
+}
+
+test "every flight has every rule, wherever it stands" {
+  entries = entries_in([
+    "rows 1 A|B; rule p; group A; flight X; group B; occupied all; flight Y; rule q; occupied all; group all",
+    any_order,
+  ])
+
+  expected =
+    alone("rows 1 A|B; occupied all; rule p; group A; group B; rule q; group all; {any_order}")
+  expect entries.map(entry => entry.flight) == [expected, expected]
+  expect mistake_in([any_order, "rows 1 A|B; flight X; occupied all; group A"])
+    == "b:4: a group has to follow a rule (flight X)"
+}
+
+const one_flight = "rows 1 A|B; flight X 1; occupied all"
+
+test "a flight needs a name of its own" {
+  expect mistake_in(["{one_flight}; flight # none", any_order]) == "a:4: a flight needs a name"
+  expect mistake_in(["{one_flight}; flight X  1", any_order]) == "a:4: another flight is named X 1"
+  expect mistake_in([one_flight, any_order, one_flight]) == "c:2: another flight is named X 1"
+}
+
+test "a flight has at most one times line, with one number from 1 to 9999" {
+  for words in ["", "0", "10000", "-1", "+1", "1.5", "1,200", "2 3", "x", "9".repeat(30)] {
+    expect mistake_in(["{one_flight}; times {words}", any_order])
+      == "a:4: expected departures from 1 to 9999, as in: times 365"
+  }
+
+  expect mistake_in(["{one_flight}; times 2; times 2", any_order])
+    == "a:5: this flight already has a times line"
+}
+
+test "a line in no flight is refused, even if the file before it ends in one" {
+  keyword = each("occupied", "empty", "party", "early", "times")
+  message = "{keyword} needs a flight line above it, in the same file"
+  expect mistake_in(["{keyword} 1; {one_flight}", any_order]) == "a:1: {message}"
+  expect mistake_in([one_flight, "{any_order}; {keyword} 1"]) == "b:3: {message}"
+  expect mistake_in([one_flight, "{keyword} 1; flight Y", any_order]) == "b:1: {message}"
+}
+
+test "rows in a file with no flight are refused, before the flight that lacks them" {
+  expect mistake_in([each(one_flight, "flight X; occupied all"), "{any_order}; rows 2 A|B"])
+    == "b:3: these rows are in a file that has no flight"
+}
+
+test "a flight that would be refused alone is named" {
+  expect mistake_in(["{one_flight}; flight Y", any_order])
+    == "nobody is aboard: add a line such as: occupied all (flight Y)"
+  expect mistake_in(["{one_flight}; flight Y; occupied 1A; early 1B", any_order])
+    == "a:6: 1B isn't occupied (flight Y)"
+  expect mistake_in(["rows 1-14 AB|C; flight X; occupied all; early window:1-30", any_order])
+    == "a:4: window:1-30 names no seat in row 30 (flight X)"
+}
