@@ -10,7 +10,7 @@ import ./flight { Flight }
 import ./odds
 import ./report
 import ./schedule { Entry }
-import ./score
+import ./score { Score }
 import ./statement { Mistake, Statement }
 
 // Compares boarding rules by how many seated passengers have to get up.
@@ -61,7 +61,7 @@ fn print_flight(today: Flight, options: Options) -> Exit {
 
   claim before report.heading(named) {
     if not options.summary and last odds.of_boarding(groups, _) returned _ {
-      groups == named.groups
+      any rule in today.rules { Score { groups, rating: named }.is_for(rule, today.parties) }
     }
   }
 
@@ -75,7 +75,7 @@ fn print_flight(today: Flight, options: Options) -> Exit {
     if not options.summary {
       sections.push(
         report.odds_table(odds.of_boarding(scored.groups, options.effort), style) catch tangle {
-          io.print_error("standup: the odds weren't counted for {report.title(scored)}")
+          io.print_error("standup: the odds weren't counted for {report.title(scored.rating)}")
           exit = :odds_missing
           report.no_odds(tangle)
         }
@@ -83,7 +83,7 @@ fn print_flight(today: Flight, options: Options) -> Exit {
     }
 
     if not sections.is_empty() {
-      io.write_stdout("{report.heading(scored)}{sections.join("\n")}\n")
+      io.write_stdout("{report.heading(scored.rating)}{sections.join("\n")}\n")
     }
   }
 

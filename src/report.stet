@@ -5,7 +5,7 @@ import unicode
 import ./flight { Flight }
 import ./fraction { Fraction }
 import ./odds { Odds, TooTangled }
-import ./score { Score }
+import ./score { Rating, Score }
 
 pub type Style = rounded | exact
 
@@ -23,7 +23,7 @@ fn Style.chance(self, value: Fraction) -> Text {
   }
 }
 
-pub fn title(score: Score) -> Text { printf.replace_control_chars(score.name) }
+pub fn title(rating: Rating) -> Text { printf.replace_control_chars(rating.name) }
 
 pub fn overview(flight: Flight) -> Text {
   passengers = flight.passenger_count().with_noun("passenger", "passengers")
@@ -34,7 +34,7 @@ pub fn overview(flight: Flight) -> Text {
   "{passengers} in {seats}: {parties}, {alone.with_commas()} traveling alone, {early.with_commas()} boarding early\n"
 }
 
-pub fn heading(score: Score) -> Text { "Rule: {title(score)}\n" }
+pub fn heading(rating: Rating) -> Text { "Rule: {title(rating)}\n" }
 
 // Draws the cabin with the group number on each passenger's boarding pass.
 pub fn seat_map(flight: Flight, score: Score) -> Text {
@@ -95,7 +95,7 @@ fn group_sizes(score: Score) -> Text {
   own_groups.map(group => "{group.sum(party => party.seats.size)}").join(" ")
 }
 
-fn verdict(winners: [Score]) -> Text {
+fn verdict(winners: [Rating]) -> Text {
   label = if winners.size == 1 { "Best rule" } else { "Best rules, tied" }
   "{label}: {winners.map(title).join("; ")}\n"
 }
@@ -103,19 +103,20 @@ fn verdict(winners: [Score]) -> Text {
 pub fn comparison(scores: [Score], style: Style) -> Text {
   // The rules that are named are the best of all that are compared.
   claim verdict called
-  claim before verdict(winners) { winners == score.best(scores) }
+  claim before verdict(winners) { winners == score.best(scores.map(scored => scored.rating)) }
 
   var rows: List<List<Text>> = [
     ["Rule", "Expected disturbances", "Expected blockages", "Group sizes"],
   ]
   for score in scores {
     rows.push([
-      title(score),
-      style.average(score.disturbances),
-      style.average(score.blockages),
+      title(score.rating),
+      style.average(score.rating.disturbances),
+      style.average(score.rating.blockages),
       group_sizes(score),
     ])
   }
 
-  "{unicode.format_table(rows, [:left, :right, :right])}\n{verdict(score.best(scores))}"
+  winners = score.best(scores.map(scored => scored.rating))
+  "{unicode.format_table(rows, [:left, :right, :right])}\n{verdict(winners)}"
 }

@@ -13,21 +13,19 @@ import ./party { Party }
 import ./rule { Rule }
 import ./statement { Statement }
 
-// `groups` holds the parties by group number, and the two fractions are expected values.
-pub data Score {
-  name: Text,
-  groups: List<List<Party>>,
-  disturbances: Fraction,
-  blockages: Fraction,
-}
+// A rule's name and its expected values, which are all that it's ranked by.
+pub data Rating { name: Text, disturbances: Fraction, blockages: Fraction }
+
+// `groups` holds the parties by group number.
+pub data Score { groups: List<List<Party>>, rating: Rating }
 
 // Whether the score has this rule's name and groups, and the means over every line of those groups.
 pub spec fn Score.is_for(self, rule: Rule, parties: [Party]) -> Bool {
   possible = every_line(@groups)
-  @name == rule.name
+  @rating.name == rule.name
     and rule.sorts_into(parties, @groups)
-    and @disturbances.is_ratio(possible.sum(disturbances_in), possible.size)
-    and @blockages.is_ratio(possible.sum(blockages_in), possible.size)
+    and @rating.disturbances.is_ratio(possible.sum(disturbances_in), possible.size)
+    and @rating.blockages.is_ratio(possible.sum(blockages_in), possible.size)
 }
 
 pub spec fn are_for(scores: [Score], flight: Flight) -> Bool {
@@ -38,17 +36,18 @@ pub spec fn are_for(scores: [Score], flight: Flight) -> Bool {
 pub fn score_rules(flight: Flight) -> List<Score> {
   claim are_for(result, flight)
   claim every score in result {
-    if party.are_out_of_the_way(score.groups) { score.disturbances.is_ratio(0, 1) }
+    if party.are_out_of_the_way(score.groups) { score.rating.disturbances.is_ratio(0, 1) }
   }
 
   flight.rules.map(rule => {
     groups = rule.call_groups(flight.parties)
-    Score {
+    rating = Rating {
       name: rule.name,
-      groups,
       disturbances: averages.disturbances(groups),
       blockages: averages.blockages(groups),
     }
+
+    Score { groups, rating }
   })
 }
 
@@ -89,30 +88,30 @@ pub fn Score.passes(self) -> Map<Seat, Int> {
 }
 
 // Whether a rule disturbs fewer people than another, or as many and has no more blockages.
-spec fn Score.is_as_good_as(self, other: Score) -> Bool {
+spec fn Rating.is_as_good_as(self, other: Rating) -> Bool {
   @disturbances.versus(other.disturbances) < 0
     or (@disturbances.versus(other.disturbances) == 0 and @blockages.versus(other.blockages) <= 0)
 }
 
-fn Score.beats(self, other: Score) -> Bool {
+fn Rating.beats(self, other: Rating) -> Bool {
   claim result == not other.is_as_good_as(self)
 
   if @disturbances.is_less_than(other.disturbances) { return true }
   not other.disturbances.is_less_than(@disturbances) and @blockages.is_less_than(other.blockages)
 }
 
-// Returns the scores that no other beats, which is more than one if they tie.
-pub fn best(scores: [Score]) -> List<Score> {
+// Returns the ratings that no other beats, which is more than one if they tie.
+pub fn best(ratings: [Rating]) -> List<Rating> {
   claim every winner in result {
-    every other in scores { not other.disturbances.is_less_than(winner.disturbances) }
+    every other in ratings { not other.disturbances.is_less_than(winner.disturbances) }
   }
 
   // Blockages break a tie, and all of the rules that still tie are named, in their order.
-  claim result == scores.filter(score => scores.all(other => score.is_as_good_as(other)))
+  claim result == ratings.filter(rating => ratings.all(other => rating.is_as_good_as(other)))
 
   // Some rule is always named.
-  claim result.is_empty() == scores.is_empty()
+  claim result.is_empty() == ratings.is_empty()
 
-  proof if not scores.is_empty() { one_is_as_good_as_all(scores) }
-  scores.filter(score => not scores.any(other => other.beats(score)))
+  proof if not ratings.is_empty() { one_is_as_good_as_all(ratings) }
+  ratings.filter(rating => not ratings.any(other => other.beats(rating)))
 }

@@ -4,14 +4,13 @@ type Small = Int where 0 <= it <= 3
 test "the best have the fewest disturbances, then the fewest blockages, and all who tie are named" (
   results: List<(Small, Small)>,
 ) {
-  scores = results.map(((disturbances, blockages)) => Score {
+  ratings = results.map(((disturbances, blockages)) => Rating {
     name: "{(disturbances, blockages)}",
-    groups: [],
     disturbances: Fraction.of(disturbances, 2),
     blockages: Fraction.of(blockages, 6),
   })
 
   lowest = results.sorted().first() else return
-  expect best(scores).map(score => score.name)
+  expect best(ratings).map(rating => rating.name)
     == results.filter(result => result == lowest).map(result => "{result}")
 }

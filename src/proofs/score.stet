@@ -90,7 +90,7 @@ pub proof fn outside_in_is_reported_as_zero(
   require every alone in today.parties { alone.seats.size == 1 and not alone.needs_early_boarding }
   require score_rules(today).get(index) == score
 
-  claim score.disturbances.is_ratio(0, 1)
+  claim score.rating.disturbances.is_ratio(0, 1)
   claim if odds.of_boarding(score.groups, effort) returns counted {
     if counted.outcomes() returns outcomes {
       outcomes is [only] and only.disturbances == 0 and only.chance.is_ratio(1, 1)
@@ -103,7 +103,7 @@ pub proof fn outside_in_is_reported_as_zero(
   rule.outside_in_clears_the_way(today.rules[index], today.parties, score.groups)
 }
 
-proof fn ranking_is_transitive(a: Score, b: Score, c: Score) {
+proof fn ranking_is_transitive(a: Rating, b: Rating, c: Rating) {
   require a.is_as_good_as(b), b.is_as_good_as(c)
   claim a.is_as_good_as(c)
 
@@ -113,20 +113,20 @@ proof fn ranking_is_transitive(a: Score, b: Score, c: Score) {
   }
 }
 
-proof fn one_is_as_good_as_all(scores: [Score]) {
-  require scores.size > 0
-  claim any score in scores { scores.all(other => score.is_as_good_as(other)) }
+proof fn one_is_as_good_as_all(ratings: [Rating]) {
+  require ratings.size > 0
+  claim any rating in ratings { ratings.all(other => rating.is_as_good_as(other)) }
 
-  (first, rest) = (scores[0], scores[1..])
+  (first, rest) = (ratings[0], ratings[1..])
   if rest.size == 0 { return }
   one_is_as_good_as_all(rest)
-  if rest.first_where(score => rest.all(other => score.is_as_good_as(other))) is some(leader) {
+  if rest.first_where(rating => rest.all(other => rating.is_as_good_as(other))) is some(leader) {
     if first.is_as_good_as(leader) {
       prove every other in rest { first.is_as_good_as(other) } by {
         ranking_is_transitive(first, leader, other)
       }
     } else {
-      prove scores.all(other => leader.is_as_good_as(other))
+      prove ratings.all(other => leader.is_as_good_as(other))
     }
   }
 }
