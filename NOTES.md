@@ -59,3 +59,4 @@
 - A mistake in the rules would refuse any flight alone, so its message names the first flight.
 - A mistake in the input, with exit code 1, comes before a `--flight` or `--groups` that doesn't
   suit the input, with exit code 2. `--flight` exits 2 on input that isn't a schedule.
+- The counts in a report's first line have commas, as in 1,200. Numbers in its tables don't.

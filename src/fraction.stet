@@ -71,6 +71,37 @@ pub spec fn Fraction.is_sum_of(self, left: Fraction, right: Fraction) -> Bool {
   )
 }
 
+pub fn Fraction.minus(self, other: Fraction) -> Fraction {
+  difference = @numerator.mul(other.denominator).checked_sub(other.numerator.mul(@denominator))
+    else panic("a fraction would be below 0")
+
+  Fraction(difference, @denominator.mul(other.denominator))
+}
+
+// Returns the least number that all of these divide. No proof relies on that.
+pub fn common_multiple(numbers: [Nat]) -> Nat {
+  var multiple = nat(1)
+  for number in numbers {
+    multiple = multiple.mul(without_factor(number, number.gcd(multiple)))
+  }
+
+  multiple
+}
+
+// A value that counts `weight` times in a mean.
+pub data Term { weight: Size, value: Fraction }
+
+pub fn mean(terms: [Term]) -> Fraction {
+  common = common_multiple(terms.map(term => term.value.denominator))
+  var sum = nat(0)
+  for term in terms {
+    numerator = term.value.numerator.mul(without_factor(common, term.value.denominator))
+    sum = sum.add(numerator.mul(nat(term.weight)))
+  }
+
+  Fraction(sum, common.mul(nat(terms.sum(term => term.weight))))
+}
+
 pub fn Fraction.is_less_than(self, other: Fraction) -> Bool {
   claim result == (@versus(other) < 0)
 

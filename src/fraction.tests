@@ -11,6 +11,25 @@ test "sums and comparisons agree with whole numbers" (a: u8, b: u8, c: u8, d: u8
   expect Fraction.of(a, left).is_less_than(Fraction.of(c, right)) == (a * right < c * left)
 }
 
+test "a difference undoes a sum" (a: u8, b: u8, c: u8, d: u8) {
+  (left, right) = (Fraction.of(a, Int(b) + 1), Fraction.of(c, Int(d) + 1))
+  expect left.add(right).minus(right) == left
+}
+
+type Small = Int where 1 <= it <= 12
+
+test "a weight counts a value that many times in a mean" (drawn: List<(Small, u8, Small)>) {
+  if drawn.is_empty() { return }
+  var terms = List<Term>(), expected = Fraction.of(0, 1)
+  count = drawn.sum(term => term.0)
+  for (weight, part, whole) in drawn {
+    terms.push(Term { weight, value: Fraction.of(part, whole) })
+    for _ in 0..weight { expected = expected.add(Fraction.of(part, whole * count)) }
+  }
+
+  expect mean(terms) == expected
+}
+
 test "a half is rounded up" {
   expect Fraction.of(0, 1).rounded() == "0.000"
   expect Fraction.of(1, 2000).rounded() == "0.001"

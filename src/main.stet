@@ -8,6 +8,7 @@ import system
 import ./cost { Effort }
 import ./flight { Flight }
 import ./odds
+import ./overall
 import ./report
 import ./schedule { Entry }
 import ./score { Score }
@@ -24,6 +25,10 @@ data Options {
 }
 
 Options is cli.Cli { files as "FILE", flight as "--flight NAME" }
+
+fn Options.style(self) -> report.Style {
+  if @exact { :exact } else { :rounded }
+}
 
 type Files = List<cli.FileOrDash> where it.size > 0
 
@@ -66,7 +71,7 @@ fn print_flight(today: Flight, options: Options) -> Exit {
   }
 
   scores = score.score_rules(today)
-  style: report.Style = if options.exact { :exact } else { :rounded }
+  style = options.style()
   io.write_stdout("{report.overview(today)}\n")
   var exit = Exit.success
   for scored in scores {
@@ -90,6 +95,16 @@ fn print_flight(today: Flight, options: Options) -> Exit {
   // This comes last, so that it's still on the screen after the long tables.
   io.write_stdout(report.comparison(scores, style))
   exit
+}
+
+fn print_schedule(entries: [Entry], options: Options) -> Exit {
+  flights = entries.map(overall.rate)
+  ratings = overall.ratings(flights)
+  style = options.style()
+  io.write_stdout("{report.schedule_overview(flights)}\n")
+  io.write_stdout("{report.flight_table(flights, ratings, style)}\n")
+  io.write_stdout(report.schedule_comparison(flights, ratings, style))
+  :success
 }
 
 fn no_flight_named(name: Str) -> BadOption { BadOption { message: "no flight is named {name}" } }
@@ -118,9 +133,16 @@ fn run(options: Options) -> Exit {
   }
 
   entries = schedule.read(files)
-  name = options.flight else fail BadOption { message: "a schedule needs --flight" }
-  chosen = entries.first_where(entry => entry.name == name) else fail no_flight_named(name)
-  print_flight(chosen.flight, options)
+  if options.flight is some(name) {
+    chosen = entries.first_where(entry => entry.name == name) else fail no_flight_named(name)
+    return print_flight(chosen.flight, options)
+  }
+
+  if options.groups {
+    fail BadOption { message: "on a schedule, --groups needs --flight NAME" }
+  }
+
+  print_schedule(entries, options)
 }
 
 fn main() -> u8 {

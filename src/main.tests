@@ -563,3 +563,87 @@ test "a line in no flight is refused" with scenarios {
       == CommandResult { exit_code: 1, stderr: "standup: -:1: times {message}" }
   })
 }
+
+test "a schedule's flights are listed, and its rules are compared per departure" with scenarios {
+  expected = """
+    4 flights, 1,200 departures
+
+    Flight  Times  Passengers  Could save  Best rule
+    XY 10     730          21       0.000  Outside in
+    XY 11     105           9       0.000  Outside in
+    XY 12       1          22       0.000  Outside in
+    XY 900    364          20       0.000  Outside in
+
+    Rule           Expected disturbances  Expected blockages  Worst flight
+    Free for all                   7.433               8.511  XY 12
+    Back to front                  7.433               9.849  XY 12
+    Outside in                     1.217               7.792  XY 10
+
+    Best rule: Outside in
+
+    """
+
+  with_fleet(() => {
+    expect run_command("--summary {fleet}") == CommandResult { stdout: expected }
+  })
+}
+
+test "of rules or flights that tie in a schedule, the first is used" with scenarios {
+  input = """
+    rule Left first
+    group A
+    group all
+
+    rule Right first
+    group F
+    group all
+
+    rows 1 AC|DF
+    flight Port
+    times 2
+    occupied 1AC
+    flight Starboard
+    times 2
+    occupied 1DF
+    flight Both
+    occupied all
+    """
+
+  expected = """
+    3 flights, 5 departures
+
+    Flight     Times  Passengers  Could save  Best rule
+    Port           2           2           0  Left first
+    Starboard      2           2         1/2  Right first
+    Both           1           4           0  Left first; Right first
+
+    Rule         Expected disturbances  Expected blockages  Worst flight
+    Left first                    3/10                 7/5  Starboard
+    Right first                   3/10                 7/5  Port
+
+    Best rules, tied: Left first; Right first
+
+    """
+
+  with_tool(() => {
+    expect run_command("--summary --exact -", input: input) == CommandResult { stdout: expected }
+  })
+}
+
+test "--groups on a schedule needs --flight" with scenarios {
+  with_fleet(() => {
+    expect run_command("--groups {fleet}") == CommandResult {
+      exit_code: 2,
+      stderr: "standup: on a schedule, --groups needs --flight NAME\n",
+    }
+  })
+}
+
+test "a schedule's first line has commas, and its table has none" with scenarios {
+  with_tool(() => {
+    input = "flight X\ntimes 9999\nrows 1-500 A|B\noccupied all\nrule r\ngroup all"
+    lines = run_command("--summary -", input: input).stdout.lines().map(line => copy line)
+    expect lines[0] == "1 flight, 9,999 departures"
+    expect lines[3] == "X        9999        1000       0.000  r"
+  })
+}

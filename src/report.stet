@@ -5,6 +5,7 @@ import unicode
 import ./flight { Flight }
 import ./fraction { Fraction }
 import ./odds { Odds, TooTangled }
+import ./overall { Rated }
 import ./score { Rating, Score }
 
 pub type Style = rounded | exact
@@ -95,28 +96,67 @@ fn group_sizes(score: Score) -> Text {
   own_groups.map(group => "{group.sum(party => party.seats.size)}").join(" ")
 }
 
+fn titles(ratings: [Rating]) -> Text { ratings.map(title).join("; ") }
+
 fn verdict(winners: [Rating]) -> Text {
   label = if winners.size == 1 { "Best rule" } else { "Best rules, tied" }
-  "{label}: {winners.map(title).join("; ")}\n"
+  "{label}: {titles(winners)}\n"
 }
 
-pub fn comparison(scores: [Score], style: Style) -> Text {
+// Compares the rules and names the best. The last column has a heading and a note on each rule.
+fn rule_table(ratings: [Rating], last_heading: Str, notes: [Text], style: Style) -> Text {
   // The rules that are named are the best of all that are compared.
   claim verdict called
-  claim before verdict(winners) { winners == score.best(scores.map(scored => scored.rating)) }
+  claim before verdict(winners) { winners == score.best(ratings) }
 
   var rows: List<List<Text>> = [
-    ["Rule", "Expected disturbances", "Expected blockages", "Group sizes"],
+    ["Rule", "Expected disturbances", "Expected blockages", last_heading],
   ]
-  for score in scores {
+  for rule, rating in ratings {
     rows.push([
-      title(score.rating),
-      style.average(score.rating.disturbances),
-      style.average(score.rating.blockages),
-      group_sizes(score),
+      title(rating),
+      style.average(rating.disturbances),
+      style.average(rating.blockages),
+      notes[rule],
     ])
   }
 
-  winners = score.best(scores.map(scored => scored.rating))
-  "{unicode.format_table(rows, [:left, :right, :right])}\n{verdict(winners)}"
+  "{unicode.format_table(rows, [:left, :right, :right])}\n{verdict(score.best(ratings))}"
+}
+
+pub fn comparison(scores: [Score], style: Style) -> Text {
+  claim rule_table called
+  claim before rule_table(compared, _, _, _) { compared == scores.map(scored => scored.rating) }
+
+  rule_table(scores.map(scored => scored.rating), "Group sizes", scores.map(group_sizes), style)
+}
+
+pub fn schedule_overview(flights: [Rated]) -> Text {
+  departures = flights.sum(flight => flight.times).with_noun("departure", "departures")
+  "{flights.size.with_noun("flight", "flights")}, {departures}\n"
+}
+
+// `ratings` are those over the whole schedule.
+pub fn flight_table(flights: [Rated], ratings: [Rating], style: Style) -> Text {
+  chosen = score.first_best(ratings)
+  var rows: List<List<Text>> = [["Flight", "Times", "Passengers", "Could save", "Best rule"]]
+  for flight in flights {
+    rows.push([
+      flight.name,
+      "{flight.times}",
+      "{flight.passengers}",
+      style.average(flight.could_save(chosen)),
+      titles(score.best(flight.ratings)),
+    ])
+  }
+
+  unicode.format_table(rows, [:left, :right, :right, :right])
+}
+
+pub fn schedule_comparison(flights: [Rated], ratings: [Rating], style: Style) -> Text {
+  claim rule_table called
+  claim before rule_table(compared, _, _, _) { compared == ratings }
+
+  worst = List.filled_by(ratings.size, rule => flights[overall.worst_flight(flights, rule)].name)
+  rule_table(ratings, "Worst flight", worst, style)
 }

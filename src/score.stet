@@ -115,3 +115,9 @@ pub fn best(ratings: [Rating]) -> List<Rating> {
   proof if not ratings.is_empty() { one_is_as_good_as_all(ratings) }
   ratings.filter(rating => not ratings.any(other => other.beats(rating)))
 }
+
+// Returns the index of the best rule, or of the first of those that tie.
+pub fn first_best(ratings: [Rating]) -> Int {
+  ratings.find_where(rating => not ratings.any(other => other.beats(rating)))
+    else panic("no rule is best")
+}
