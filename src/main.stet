@@ -11,7 +11,7 @@ import ./odds
 import ./overall
 import ./report
 import ./schedule { Entry }
-import ./score { Score }
+import ./score { Rating, Score }
 import ./statement { Mistake, Statement }
 
 // Compares boarding rules by how many seated passengers have to get up.
@@ -52,6 +52,10 @@ fn read_files(files: [cli.FileOrDash]) -> List<List<Statement>> {
   })
 }
 
+fn warn_of_no_odds(rating: Rating) {
+  io.print_error("standup: the odds weren't counted for {report.title(rating)}")
+}
+
 fn print_flight(today: Flight, options: Options) -> Exit {
   // The report is given the scores of this flight, and the odds of the same groups.
   claim before report.comparison(compared, _) { score.are_for(compared, today) }
@@ -80,7 +84,7 @@ fn print_flight(today: Flight, options: Options) -> Exit {
     if not options.summary {
       sections.push(
         report.odds_table(odds.of_boarding(scored.groups, options.effort), style) catch tangle {
-          io.print_error("standup: the odds weren't counted for {report.title(scored.rating)}")
+          warn_of_no_odds(scored.rating)
           exit = :odds_missing
           report.no_odds(tangle)
         }
@@ -103,8 +107,24 @@ fn print_schedule(entries: [Entry], options: Options) -> Exit {
   style = options.style()
   io.write_stdout("{report.schedule_overview(flights)}\n")
   io.write_stdout("{report.flight_table(flights, ratings, style)}\n")
+  var exit = Exit.success
+  if not options.summary {
+    for rule, rating in ratings {
+      section = report.odds_table(
+        overall.odds_of(entries, rule, options.effort),
+        style,
+      ) catch tangled {
+        warn_of_no_odds(rating)
+        exit = :odds_missing
+        report.no_odds(tangled.tangle, tangled.name)
+      }
+
+      io.write_stdout("{report.heading(rating)}{section}\n")
+    }
+  }
+
   io.write_stdout(report.schedule_comparison(flights, ratings, style))
-  :success
+  exit
 }
 
 fn no_flight_named(name: Str) -> BadOption { BadOption { message: "no flight is named {name}" } }

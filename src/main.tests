@@ -647,3 +647,154 @@ test "a schedule's first line has commas, and its table has none" with scenarios
     expect lines[3] == "X        9999        1000       0.000  r"
   })
 }
+
+test "a schedule's odds are those of one departure, drawn at random" with scenarios {
+  input = """
+    rows 1-2 ABC|DEF
+
+    flight Shuttle
+    times 3
+    occupied 1ABC 2A
+    party 2A 1C
+
+    flight Late
+    occupied 1ABC 2DEF
+
+    rule Outside in
+    group window
+    group middle
+    group aisle
+
+    rule Front first
+    group window:1
+    group middle:1
+    group all
+    """
+
+  expected = """
+    2 flights, 4 departures
+
+    Flight   Times  Passengers  Could save  Best rule
+    Shuttle      3           4           0  Front first
+    Late         1           6         3/2  Outside in
+
+    Rule: Outside in
+    Disturbances  Chance  This or fewer
+               0     1/4            1/4  ####################
+               1     3/8            5/8  ##############################
+               2     3/8              1  ##############################
+
+    Rule: Front first
+    Disturbances  Chance  This or fewer
+               0   19/24          19/24  ##############################
+               1    1/12            7/8  ###
+               2    1/12          23/24  ###
+               3    1/24              1  ##
+
+    Rule         Expected disturbances  Expected blockages  Worst flight
+    Outside in                     9/8                 9/4  Shuttle
+    Front first                    3/8               41/16  Late
+
+    Best rule: Front first
+
+    """
+
+  with_tool(() => {
+    expect run_command("--exact -", input: input) == CommandResult { stdout: expected }
+  })
+}
+
+test "one flight is still a schedule" with scenarios {
+  input = """
+    flight Ferry
+    rows 1 ABC|DEF
+    occupied 1ABC
+    rule Free for all
+    group all
+    """
+
+  expected = """
+    1 flight, 1 departure
+
+    Flight  Times  Passengers  Could save  Best rule
+    Ferry       1           3       0.000  Free for all
+
+    Rule: Free for all
+    Disturbances   Chance  This or fewer
+               0  16.667%        16.667%  ###############
+               1  33.333%        50.000%  ##############################
+               2  33.333%        83.333%  ##############################
+               3  16.667%       100.000%  ###############
+
+    Rule          Expected disturbances  Expected blockages  Worst flight
+    Free for all                  1.500               2.000  Ferry
+
+    Best rule: Free for all
+
+    """
+
+  with_tool(() => {
+    expect run_command("-", input: input) == CommandResult { stdout: expected }
+  })
+}
+
+test "if one flight's odds are left out, so are the schedule's" with scenarios {
+  couples = """
+    10A 12D, 13A 13D, 1D 5C, 13E 7A, 5B 8C, 14B 9A, 9E 8B,
+    1E 4C, 12F 6E, 3C 5F, 5D 11D, 8F 11C, 2A 10B, 10D 2D,
+    13B 11F, 6B 9B, 1A 14C, 8D 10E, 14F 7D, 13F 3D, 6C 5A,
+    8A 4D, 14E 1F, 4F 12B, 7E 4A, 14A 2E, 3A 3F, 10C 3E,
+    13C 7F, 9F 1B, 10F 11A, 11E 6D, 14D 4E, 6F 8E, 12C 12A,
+    5E 2B, 7B 12E, 9D 1C, 2C 2F, 4B 11B, 9C 3B, 7C 6A
+    """
+
+  input = "rows 1-14 ABC|DEF\nflight Quiet\ntimes 9\noccupied 1AB\nflight Charter\noccupied all\n"
+    + couples.split(',').map(seats => "party {seats.trim()}\n").join("")
+    + "rule Free for all\ngroup all\n"
+
+  expected = """
+    2 flights, 10 departures
+
+    Flight   Times  Passengers  Could save  Best rule
+    Quiet        9           2       0.000  Free for all
+    Charter      1          84       0.000  Free for all
+
+    Rule: Free for all
+    The odds weren't counted on flight Charter: scattered parties link 42 parties and lone passengers in rows 1 to 14.
+    A larger --effort allows more time and memory. The comparison below is still exact.
+
+    Rule          Expected disturbances  Expected blockages  Worst flight
+    Free for all                  4.600               4.445  Charter
+
+    Best rule: Free for all
+
+    """
+
+  with_tool(() => {
+    expect run_command("-", input: input) == CommandResult {
+      exit_code: 3,
+      stdout: expected,
+      stderr: "standup: the odds weren't counted for Free for all\n",
+    }
+  })
+}
+
+test "the first tangled flight is named, and other rules and flights keep their odds"
+    with scenarios {
+  input = "flight Calm\nrows 1 AB|\noccupied all\n"
+    + "flight First\u{1B}\n{tangled_flight()}flight Second\n{tangled_flight()}"
+    + "rule Random\ngroup all\nrule In turn\n"
+    + List.filled_by(78, row => "group {row + 1}A\n").join("")
+    + "group all"
+
+  with_tool(() => {
+    ran = run_command("-", input: input)
+    expect ran.exit_code == 3
+    expect ran.stderr == "standup: the odds weren't counted for Random\n"
+    expect ran.stdout.contains("Rule: Random\nThe odds weren't counted on flight First\u{FFFD}: ")
+    expect not ran.stdout.contains("\u{1B}")
+    expect ran.stdout.contains("Rule: In turn\nDisturbances")
+    expect run_command(each("--summary -", "--flight Calm -"), input: input).exit_code == 0
+    expect run_command("--flight Second -", input: input).stdout.contains("weren't counted: ")
+  })
+}

@@ -141,6 +141,25 @@ pub fn Odds.outcomes(self) -> List<Outcome> {
   outcomes
 }
 
+// One flight's odds, and how many departures have them.
+pub data Departures { times: Size, odds: Odds }
+
+// Returns the odds of one departure, drawn at random from all of these.
+pub fn of_any(flights: [Departures]) -> Odds {
+  // Each departure is scaled to the same whole weight, so that all are equally likely.
+  common = fraction.common_multiple(flights.map(flight => flight.odds.total()))
+  var weights = List<Nat>()
+  for flight in flights {
+    scale = fraction.without_factor(common, flight.odds.total()).mul(nat(flight.times))
+    weights.grow_to(flight.odds.weights.size, nat(0))
+    for count, weight in flight.odds.weights {
+      weights[count] = weights[count].add(weight.mul(scale))
+    }
+  }
+
+  Odds { weights }
+}
+
 // So many parties depend on each other that counting their orders would take too much effort.
 pub data TooTangled { parties: List<Party> }
 

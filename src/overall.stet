@@ -1,7 +1,9 @@
 // How each rule does over a whole schedule. A rule is given by its index, which is the same on
 // every flight.
 
+import ./cost { Effort }
 import ./fraction { Fraction, Term }
+import ./odds { Departures, Odds, TooTangled }
 import ./schedule { Entry, Times }
 import ./score { Rating }
 
@@ -33,6 +35,21 @@ fn rating_of(flights: [Rated], rule: Int) -> Rating {
 // Returns each rule's expected values for one departure, drawn at random from all of them.
 pub fn ratings(flights: [Rated]) -> List<Rating> {
   List.filled_by(flights[0].ratings.size, rule => rating_of(flights, rule))
+}
+
+// The first flight whose odds weren't counted.
+pub data TangledFlight { name: Text, tangle: TooTangled }
+
+// Returns the odds of one departure, drawn at random from all of them.
+pub fn odds_of(entries: [Entry], rule: Int, effort: Effort) -> Odds {
+  odds.of_any(entries.map(entry => {
+    groups = entry.flight.rules[rule].call_groups(entry.flight.parties)
+    counted = odds.of_boarding(groups, effort) catch tangle {
+      fail TangledFlight { name: entry.name, tangle }
+    }
+
+    Departures { times: entry.times, odds: counted }
+  }))
 }
 
 // Returns the index of the flight with the most expected disturbances, or the first that ties.

@@ -81,10 +81,17 @@ pub fn odds_table(odds: Odds, style: Style) -> Text {
   unicode.format_table(rows, [:right, :right, :right])
 }
 
-pub fn no_odds(tangle: TooTangled) -> Text {
+// In a schedule, `flight_name` says which flight is to blame.
+pub fn no_odds(tangle: TooTangled, flight_name: Str? = none) -> Text {
+  place: Text = if flight_name is some(name) {
+    " on flight {printf.replace_control_chars(name)}"
+  } else {
+    ""
+  }
+
   rows = tangle.parties.flat_map(party => party.seats.map(seat => seat.row)).sorted()
   """
-    The odds weren't counted: scattered parties link {tangle.parties.size} parties and lone passengers in rows {rows[0]} to {rows[rows.size - 1]}.
+    The odds weren't counted{place}: scattered parties link {tangle.parties.size} parties and lone passengers in rows {rows[0]} to {rows[rows.size - 1]}.
     A larger --effort allows more time and memory. The comparison below is still exact.
 
     """
