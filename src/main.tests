@@ -798,3 +798,86 @@ test "the first tangled flight is named, and other rules and flights keep their 
     expect run_command("--flight Second -", input: input).stdout.contains("weren't counted: ")
   })
 }
+
+// Returns the indexes of the best rules, given what each does to the same lines.
+fn best_of(tried: [model.Outcome]) -> List<Int> {
+  totals = tried.map(outcome => (outcome.disturbances(), outcome.blockages))
+  List.filled_by(tried.size, rule => rule).filter(rule => totals[rule] == totals.min())
+}
+
+// Lists the rows of a schedule's tables and its verdict, without headings, padding or bars.
+fn expected_rows(timetable: model.Timetable) -> List<Text> {
+  (flights, candidates) = (timetable.flights, timetable.rules)
+  by_flight = flights.map(flight => candidates.map(rule => rule.try_every_departure([flight])))
+  in_all = candidates.map(rule => rule.try_every_departure(flights))
+  winners = best_of(in_all)
+  var rows = List<Text>()
+  for at, flight in flights {
+    tried = by_flight[at]
+    own = best_of(tried)
+    saved = ratio(tried[winners[0]].disturbances() - tried[own[0]].disturbances(), tried[0].lines)
+    names = own.map(rule => candidates[rule].name).join("; ")
+    rows.push("{flight.name} {flight.times} {flight.passenger_count()} {saved} {names}")
+  }
+
+  for rule, tried in in_all {
+    rows.push("Rule: {candidates[rule].name}")
+    for count, lines in tried.lines_by_disturbances {
+      so_far = tried.lines_by_disturbances[..count + 1].sum()
+      if lines > 0 {
+        rows.push("{count} {ratio(lines, tried.lines)} {ratio(so_far, tried.lines)}")
+      }
+    }
+  }
+
+  for rule, tried in in_all {
+    means =
+      List.filled_by(flights.size, at => by_flight[at][rule].disturbances() / flights[at].times)
+    worst = flights[means.find_where(mean => mean == means.max()) else panic("no flight")]
+    averages = "{ratio(tried.disturbances(), tried.lines)} {ratio(tried.blockages, tried.lines)}"
+    rows.push("{candidates[rule].name} {averages} {worst.name}")
+  }
+
+  label = if winners.size == 1 { "Best rule" } else { "Best rules, tied" }
+  rows + ["{label}: {winners.map(rule => candidates[rule].name).join("; ")}"]
+}
+
+fn printed_rows(stdout: Str) -> List<Text> {
+  stdout.lines()[1..].filter_map(line => {
+    words = line.words().filter(word => not word.starts_with("#"))
+    if words is [] | ["Flight", ..] | ["Disturbances", ..] | ["Rule", ..] { return none }
+    words.join(" ")
+  })
+}
+
+test "a schedule's report is that of boarding every line of every departure, in either order"
+    with scenarios {
+  with_tool(() => {
+    for seed in 0..150 {
+      drawn = model.timetable(seed)
+      for timetable in [
+        copy drawn,
+        model.Timetable { ..drawn, flights: drawn.flights.reversed() },
+      ] {
+        ran = run_command("--exact -", input: timetable.text())
+        expect ran.exit_code == 0
+        expect printed_rows(ran.stdout) == expected_rows(timetable)
+      }
+    }
+  })
+}
+
+test "--flight prints just what the flight would alone" with scenarios {
+  with_tool(() => {
+    for seed in 0..30 {
+      timetable = model.timetable(seed)
+      rule_lines = timetable.rules.map(rule => rule.text()).join("")
+      for flight in timetable.flights {
+        alone = run_command("--exact --groups -", input: flight.text() + rule_lines)
+        expect alone.exit_code == 0
+        expect run_command("--exact --groups --flight {flight.name} -", input: timetable.text())
+          == alone
+      }
+    }
+  })
+}

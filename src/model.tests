@@ -119,8 +119,8 @@ fn Sample.line(self, keyword: Str, is_named: fn(Passenger) -> Bool) -> Text {
   if names.is_empty() { "" } else { "{keyword} {names.join(" ")}\n" }
 }
 
-// Writes the flight as the program's input.
-pub fn Sample.text(self) -> Text {
+// Writes the cabin and the passengers as the program's input.
+fn Sample.without_rule(self) -> Text {
   var text = @layouts.map((row, layout) => "rows {row} {layout}\n").join("")
   text += if @passengers.is_empty() {
     "occupied all\nempty all\n"
@@ -134,7 +134,12 @@ pub fn Sample.text(self) -> Text {
     text += @line("party", who => who.party == party)
   }
 
-  text += @line("early", who => who.is_early) + "rule sample\n"
+  text + @line("early", who => who.is_early)
+}
+
+// Writes the flight as the program's input.
+pub fn Sample.text(self) -> Text {
+  var text = @without_rule() + "rule sample\n"
   for group in 1..=@group_count { text += @line("group", who => who.seat_group == group) }
   text
 }
@@ -229,4 +234,90 @@ pub fn Sample.try_every_line(self) -> Outcome {
   var outcome = Outcome {}
   @board_each_way([], @parties(), edit outcome)
   outcome
+}
+
+pub data Listed { name: Text, times: Int, sample: Sample }
+
+// `groups` has the group of each seat that is taken on any flight, by the seat's name.
+pub data Candidate { name: Text, groups: Map<Text, Int> }
+
+pub data Timetable { flights: List<Listed>, rules: List<Candidate> }
+
+// Makes up to four flights and three rules. Many flights and rules tie.
+pub fn timetable(seed: Int) -> Timetable {
+  var rng = random.new(u64(seed))
+  var flights = List<Listed>(), rules = List<Candidate>()
+  for number in 0..rng.between(1, 4) {
+    sample = if number > 0 and rng.chance(0.2) {
+      copy flights[0].sample
+    } else if rng.chance(0.5) {
+      uniform_sample(rng.below(1000))
+    } else {
+      mixed_sample(rng.below(1000))
+    }
+
+    flights.push(Listed { name: "F{number}", times: [1, 1, 2, 7, 9999][rng.below(5)], sample })
+  }
+
+  for number in 0..rng.between(1, 3) {
+    group_count = rng.between(1, 3)
+    var groups = Map<Text, Int>()
+    for flight in flights {
+      for who in flight.sample.passengers {
+        groups[flight.sample.seat_name(who)] = rng.between(1, group_count)
+      }
+    }
+
+    rules.push(Candidate { name: "R{number}", groups })
+  }
+
+  Timetable { flights, rules }
+}
+
+pub fn Listed.passenger_count(self) -> Int { @sample.passengers.size }
+
+pub fn Listed.text(self) -> Text { @sample.without_rule() }
+
+pub fn Candidate.text(self) -> Text {
+  var text = "rule {@name}\n"
+  for number in 1..=3 {
+    seats = @groups.keys().filter(seat => @groups[seat] == number)
+    if not seats.is_empty() { text += "group {seats.join(" ")}\n" }
+  }
+
+  text
+}
+
+pub fn Timetable.text(self) -> Text {
+  @flights.map(flight => "flight {flight.name}\ntimes {flight.times}\n{flight.text()}").join("")
+    + @rules.map(rule => rule.text()).join("")
+}
+
+// The lines of up to six parties, in any groups, can be repeated to make this many.
+const lines_per_departure = 720
+
+// Boards every line of every departure of these flights. Each departure has as many lines.
+pub fn Candidate.try_every_departure(self, flights: [Listed]) -> Outcome {
+  var outcome = Outcome {}
+  for flight in flights {
+    var sample = copy flight.sample
+    for edit who in sample.passengers { who.seat_group = @groups[flight.sample.seat_name(who)] }
+    tried = sample.try_every_line()
+    repeats = flight.times * lines_per_departure / tried.lines
+    outcome.lines += repeats * tried.lines
+    outcome.blockages += repeats * tried.blockages
+    outcome.lines_by_disturbances.grow_to(tried.lines_by_disturbances.size, 0)
+    for count, lines in tried.lines_by_disturbances {
+      outcome.lines_by_disturbances[count] += repeats * lines
+    }
+  }
+
+  outcome
+}
+
+// Returns the total over all lines.
+pub fn Outcome.disturbances(self) -> Int {
+  var total = 0
+  for count, lines in @lines_by_disturbances { total += count * lines }
+  total
 }
