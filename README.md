@@ -35,7 +35,7 @@ rounded numbers, and `--groups` draws the cabin with each passenger's group.
 ## Input
 
 Give one file or several, or `-` for standard input. `#` starts a comment. Lines may come in any
-order, except that a rule's groups follow it.
+order, except that a rule's groups follow it, and in a schedule so do a flight's lines.
 
 | Line | Meaning |
 |-|-|
@@ -46,6 +46,8 @@ order, except that a rule's groups follow it.
 | `early SEATS` | These passengers need early boarding. |
 | `rule NAME` | Starts a rule. |
 | `group SEATS` | The rule's next group. A seat is in the first group that names it. |
+| `flight NAME` | Starts a flight, and makes the input a [schedule](#a-schedule). |
+| `times N` | The flight's departures, from 1 to 9999. It's 1 if left out. |
 
 SEATS is any number of words such as `12A`, `12ABC`, `12`, `10-19`, `10-19AF`, `AF`, `window`,
 `middle`, `aisle`, `window:10-19` and `all`. A range skips any rows that the cabin lacks.
@@ -58,6 +60,72 @@ A `group` word may name no seat, so that one file of rules suits many cabins. A 
 
 The exit code is 1 for a mistake in the input, 2 for a bad option or a failed read or write, and 3
 if some odds weren't counted.
+
+## A schedule
+
+To pick one rule for many flights, start each with a `flight` line, as examples/schedule.txt does:
+
+    # The cabin of every flight in this file that has no rows of its own.
+    rows 1-3 AC|DF
+    rows 4-12 ABC|DEF
+    rows 14-28 ABC|DEF
+
+    flight XY 10
+      times 730
+      occupied all
+      empty 2D 6B 9E 15B
+      party 5ABC
+      party 19B 24E
+      early 4C
+
+    flight XY 12
+      times 365
+      occupied all
+      party 6C 20B
+      party 9F 22DE
+
+    flight XY 14        # a smaller aircraft stands in
+      times 105
+      rows 1-20 AC|DF
+      occupied all
+      party 3AC
+
+Each `rows`, `occupied`, `empty`, `party`, `early` and `times` line belongs to the last `flight` line
+above it in its file. `rows` lines above a file's first flight are the cabin of that file's flights,
+so each aircraft type can have a file. A flight with `rows` of its own uses only those. Any other of
+these lines that is in no flight is refused. Rules apply to every flight, wherever they stand, and a
+flight that would be refused alone is refused by name.
+
+    tmp/standup --summary examples/schedule.txt examples/rules.txt
+
+prints
+
+    3 flights, 1,200 departures
+
+    Flight  Times  Passengers  Could save  Best rule
+    XY 10     730         152       0.000  Outside in
+    XY 12     365         156       0.000  Reverse pyramid
+    XY 14     105          80       0.000  Outside in
+
+    Rule             Expected disturbances  Expected blockages  Worst flight
+    Free for all                    67.558              74.469  XY 12
+    Back to front                   67.558              77.903  XY 12
+    Outside in                       1.673              73.663  XY 10
+    Reverse pyramid                  1.673              73.690  XY 10
+
+    Best rule: Outside in
+
+- The expected values are for one departure, drawn at random from all of them. So are the odds that
+  each rule gets without `--summary`. If one flight's odds are left out, so are the schedule's.
+- **Could save** is a flight's expected disturbances under the schedule's best rule, less those under
+  its own best, which is beside it. If rules tie for the schedule, the one given first is used.
+- The **worst flight** has the most expected disturbances under that rule, or is the first that ties.
+
+`--flight "XY 12"` checks the whole input, and then reports on that flight as if it were alone.
+On a schedule, `--groups` needs `--flight`.
+
+A schedule takes about as long as its flights would one by one: about 2 seconds for 1,000 flights of
+170 seats under four rules.
 
 ## How it counts
 

@@ -55,3 +55,25 @@ code=0
 "$PROGRAM" scattered rules > out 2> err || code=$?
 [ "$code" = 3 ]
 grep -q '^Best rule' out
+
+# A thousand airliners, each with its own families and empty seats. That takes seconds.
+awk 'BEGIN {
+  print "rows 1-30 ABC|DEF"
+  for (n = 0; n < 1000; n++) {
+    print "flight XY " n "\ntimes 9999\noccupied all"
+    print "empty " n % 30 + 1 "E " n % 7 + 1 "F\nearly " n % 11 + 1 "C"
+    for (row = n % 4 + 1; row < 30; row += n % 5 + 2) print "party " row "AB " row + 1 "D"
+  }
+}' > flights
+timeout 60 "$PROGRAM" flights rules > out || { echo "schedule: exit code $?"; exit 1; }
+grep -q '^1,000 flights, 9,999,000 departures$' out
+[ "$(grep -c '^XY ' out)" = 1000 ]
+grep -q '^Best rule: Outside in' out
+
+# Far more flights still take seconds. A third of them have no aisle passenger to disturb.
+awk 'BEGIN {
+  print "rows 1 AB|"
+  for (n = 0; n < 21000; n++) print "flight " n "\noccupied " (n % 3 ? "all" : "A")
+}' > hops
+timeout 60 "$PROGRAM" --exact hops rules > out || { echo "hops: exit code $?"; exit 1; }
+grep -q '^Random  *1/3 ' out
