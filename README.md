@@ -90,11 +90,11 @@ To pick one rule for many flights, start each with a `flight` line, as examples/
       occupied all
       party 3AC
 
-Each `rows`, `occupied`, `empty`, `party`, `early` and `times` line belongs to the last `flight` line
-above it in its file. `rows` lines above a file's first flight are the cabin of that file's flights,
-so each aircraft type can have a file. A flight with `rows` of its own uses only those. Any other of
-these lines that is in no flight is refused. Rules apply to every flight, wherever they stand, and a
-flight that would be refused alone is refused by name.
+Each `rows`, `occupied`, `empty`, `party`, `early` and `times` line belongs to the last `flight`
+line above it in its file. `rows` lines above a file's first flight are the cabin of that file's
+flights, so each aircraft type can have a file. A flight with `rows` of its own uses only those. Any
+other of these lines that is in no flight is refused. Rules apply to every flight, wherever they
+stand, and a flight that would be refused alone is refused by name.
 
     tmp/standup --summary examples/schedule.txt examples/rules.txt
 
@@ -117,9 +117,11 @@ prints
 
 - The expected values are for one departure, drawn at random from all of them. So are the odds that
   each rule gets without `--summary`. If one flight's odds are left out, so are the schedule's.
-- **Could save** is a flight's expected disturbances under the schedule's best rule, less those under
-  its own best, which is beside it. If rules tie for the schedule, the one given first is used.
-- The **worst flight** has the most expected disturbances under that rule, or is the first that ties.
+- **Could save** is a flight's expected disturbances under the schedule's best rule, less those
+  under its own best, which is beside it. If rules tie for the schedule, the one given first is
+  used.
+- The **worst flight** has the most expected disturbances under that rule, or is the first that
+  ties.
 
 `--flight "XY 12"` checks the whole input, and then reports on that flight as if it were alone.
 On a schedule, `--groups` needs `--flight`.
@@ -163,15 +165,23 @@ Proved, for every input that is accepted, in any run that doesn't panic:
   expected disturbances and, among those, the fewest expected blockages.
 - **Two steps of the odds.** Two independent sets of odds are added correctly, and each number of
   disturbances is listed with its share of the counts. The odds as a whole aren't proved.
-- **What the report is given.** The seat maps and the comparison get the groups and values above,
-  each table of odds is counted from its own rule's groups, and the last line gets the best of all
-  the rules.
+- **Nothing carries over.** A schedule has a flight for each `flight` line. Who is aboard, who
+  travels together and who boards early follow from that flight's own lines alone, and the promises
+  above hold on it.
+- **A schedule's expected values** are the exact means of all its flights' own, weighted by their
+  departures, and the same values have the same mean in any order. Its best rule is picked from them
+  as above. The worst flight and `Could save` are worked out as described.
+- **A schedule's odds** are in exact proportion to the sum of every flight's own, weighted by their
+  departures. They're never given with a flight left out.
+- **What the report is given.** The seat maps, the table of flights and the comparison get the
+  groups and values above, and the last line gets the best of all the rules. For one flight, each
+  table of odds is counted from its own rule's groups. `--flight` reports on a flight of that name.
 
 Checked at run time, with a panic if one is false:
-- Any odds that are counted have the proved mean, and the counts for n linked parties add up to
-  n! orders.
-- Reducing a fraction leaves no remainder. The proofs rely on this check, since the library's
-  greatest common divisor isn't proved.
+- Any odds that are counted for a flight have the proved mean, and the counts for n linked parties
+  add up to n! orders.
+- Reducing a fraction, or writing it over a common denominator, leaves no remainder. The proofs rely
+  on this check, since the library's greatest common divisor isn't proved.
 
 Only tested:
 - **The odds:** finding the linked parties, counting their orders, and that separate sets are
@@ -181,7 +191,10 @@ Only tested:
   flights with a variance that is worked out separately.
 - **Reading the input:** splitting it into lines, which seats a word such as `10-19AF` names,
   building the cabin from its `rows` lines and each rule from its `group` lines, and which inputs
-  are accepted or refused.
+  are accepted or refused. In a schedule, also each flight's name, `times` and cabin, and that every
+  flight gets all of the rules in the same order.
 - **Writing the report** as text, with its rounding. For those 600 flights, the printed layouts,
-  groups, odds and expected values are read back and compared with the model's.
+  groups, odds and expected values are read back and compared with the model's. So are the tables
+  of 150 small schedules, with their flights in two orders, which checks that each number stands by
+  its own flight and rule.
 - The estimate behind `--effort`.

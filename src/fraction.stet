@@ -71,7 +71,14 @@ pub spec fn Fraction.is_sum_of(self, left: Fraction, right: Fraction) -> Bool {
   )
 }
 
+pub spec fn Fraction.is_difference_of(self, left: Fraction, right: Fraction) -> Bool {
+  @is_ratio(left.versus(right), left.denominator.value() * right.denominator.value())
+}
+
 pub fn Fraction.minus(self, other: Fraction) -> Fraction {
+  proved require @versus(other) >= 0
+  claim result.is_difference_of(self, other)
+
   difference = @numerator.mul(other.denominator).checked_sub(other.numerator.mul(@denominator))
     else panic("a fraction would be below 0")
 
@@ -80,6 +87,8 @@ pub fn Fraction.minus(self, other: Fraction) -> Fraction {
 
 // Returns the least number that all of these divide. No proof relies on that.
 pub fn common_multiple(numbers: [Nat]) -> Nat {
+  claim if numbers.all(number => number.value() > 0) { result.value() > 0 }
+
   var multiple = nat(1)
   for number in numbers {
     multiple = multiple.mul(without_factor(number, number.gcd(multiple)))
@@ -91,15 +100,92 @@ pub fn common_multiple(numbers: [Nat]) -> Nat {
 // A value that counts `weight` times in a mean.
 pub data Term { weight: Size, value: Fraction }
 
+// The numerator of the term's weight times its value, when that's written over `common`.
+spec fn Term.numerator_over(self, common: Int) -> Int {
+  @weight * @value.numerator.value() * (common / @value.denominator.value())
+}
+
+spec fn Fraction.is_mean_over(self, terms: [Term], common: Int) -> Bool {
+  terms.all(term => common % term.value.denominator.value() == 0)
+    and @is_ratio(
+      terms.sum(term => term.numerator_over(common)),
+      common * terms.sum(term => term.weight),
+    )
+}
+
+// Whether this is the sum of each weight times its value, divided by the sum of the weights. Claims
+// have only whole numbers, so the values are written over a common denominator.
+pub spec fn Fraction.is_mean_of(self, terms: [Term]) -> Bool {
+  any common: Nat { @is_mean_over(terms, common.value()) }
+}
+
 pub fn mean(terms: [Term]) -> Fraction {
+  claim result.is_mean_of(terms)
+
   common = common_multiple(terms.map(term => term.value.denominator))
   var sum = nat(0)
-  for term in terms {
+  for at, term in terms {
+    invariant sum.value() == terms[..at].sum(done => done.numerator_over(common.value()))
+    invariant terms[..at].all(done => common.value() % done.value.denominator.value() == 0)
+
     numerator = term.value.numerator.mul(without_factor(common, term.value.denominator))
     sum = sum.add(numerator.mul(nat(term.weight)))
   }
 
-  Fraction(sum, common.mul(nat(terms.sum(term => term.weight))))
+  found = Fraction(sum, common.mul(nat(terms.sum(term => term.weight))))
+  prove found.is_mean_over(terms, common.value())
+  found
+}
+
+// The same terms have the same mean in any order.
+pub proof fn order_changes_no_mean(
+  one: Fraction,
+  terms: [Term],
+  other: Fraction,
+  shuffled: [Term],
+) {
+  require is_permutation(terms, shuffled), one.is_mean_of(terms), other.is_mean_of(shuffled)
+  claim one.versus(other) == 0
+
+  prove every ours: Nat {
+    every theirs: Nat {
+      if one.is_mean_over(terms, ours.value()) and other.is_mean_over(shuffled, theirs.value()) {
+        one.versus(other) == 0
+      }
+    }
+  } by {
+    permutation_sum(terms, shuffled, term => term.numerator_over(theirs.value()))
+    permutation_sum(terms, shuffled, term => term.weight)
+    any_denominator_will_do(terms, ours.value(), theirs.value())
+    weight = terms.sum(term => term.weight)
+    part = terms.sum(term => term.numerator_over(theirs.value()))
+    same_ratio(
+      one,
+      terms.sum(term => term.numerator_over(ours.value())),
+      ours.value() * weight,
+      part,
+      theirs.value() * weight,
+    )
+    same_value(one, other, part, theirs.value() * weight)
+  }
+}
+
+proof fn same_value(one: Fraction, other: Fraction, part: Int, whole: Int) {
+  require one.is_ratio(part, whole), other.is_ratio(part, whole)
+  claim one.versus(other) == 0
+}
+
+proof fn any_denominator_will_do(terms: [Term], ours: Int, theirs: Int) {
+  require every term in terms {
+    ours % term.value.denominator.value() == 0 and theirs % term.value.denominator.value() == 0
+  }
+
+  claim terms.sum(term => term.numerator_over(ours)) * theirs
+    == terms.sum(term => term.numerator_over(theirs)) * ours
+
+  if terms.size == 0 { return }
+  any_denominator_will_do(terms[1..], ours, theirs)
+  prove terms[0].numerator_over(ours) * theirs == terms[0].numerator_over(theirs) * ours
 }
 
 pub fn Fraction.is_less_than(self, other: Fraction) -> Bool {

@@ -102,6 +102,23 @@ fn print_flight(today: Flight, options: Options) -> Exit {
 }
 
 fn print_schedule(entries: [Entry], options: Options) -> Exit {
+  // Both tables are given every flight's own numbers, and their weighted means.
+  claim before report.flight_table(listed, means, _) {
+    overall.are_for(listed, entries) and overall.are_means(means, listed)
+  }
+
+  claim before report.schedule_comparison(listed, means, _) {
+    overall.are_for(listed, entries) and overall.are_means(means, listed)
+  }
+
+  claim before overall.odds_of(counted, _, effort) {
+    counted == entries and effort == options.effort
+  }
+
+  claim before report.odds_table(shown, _) {
+    last overall.odds_of(_, _, _) returned counted and shown == counted
+  }
+
   flights = entries.map(overall.rate)
   ratings = overall.ratings(flights)
   style = options.style()
@@ -138,6 +155,10 @@ fn run(options: Options) -> Exit {
     } else {
       last flight.assemble(_) returned assembled and shown == assembled
     }
+  }
+
+  claim before print_schedule(shown, _) {
+    last schedule.read(_) returned entries and shown == entries
   }
 
   files = read_files(options.files)

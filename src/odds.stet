@@ -141,23 +141,63 @@ pub fn Odds.outcomes(self) -> List<Outcome> {
   outcomes
 }
 
+fn Odds.add_scaled(edit self, other: Odds, scale: Nat) {
+  claim every count: Int {
+    @weight(count) == (old self).weight(count) + other.weight(count) * scale.value()
+  }
+
+  @weights.grow_to(other.weights.size, nat(0))
+  for at, weight in other.weights {
+    invariant every count: Int {
+      @weight(count)
+        == (old self).weight(count)
+          + if count < at { other.weight(count) * scale.value() } else { 0 }
+    }
+
+    @weights[at] = @weights[at].add(weight.mul(scale))
+  }
+}
+
 // One flight's odds, and how many departures have them.
 pub data Departures { times: Size, odds: Odds }
 
+// The chance of this many disturbances times the departures, when that's written over `common`.
+spec fn Departures.weight_over(self, disturbances: Int, common: Int) -> Int {
+  whole = @odds.whole_weight()
+  if whole > 0 { @times * @odds.weight(disturbances) * (common / whole) } else { 0 }
+}
+
+spec fn Odds.is_mix_over(self, flights: [Departures], common: Int) -> Bool {
+  flights.all(flight => flight.odds.divides(common)) and every count: Int {
+    @weight(count) == flights.sum(flight => flight.weight_over(count, common))
+  }
+}
+
+spec fn Odds.divides(self, common: Int) -> Bool {
+  @whole_weight() > 0 and common % @whole_weight() == 0
+}
+
+// Whether each chance is in proportion to the sum of the flights' own, times their departures.
+pub spec fn Odds.is_mix_of(self, flights: [Departures]) -> Bool {
+  any common: Nat { common.value() > 0 and @is_mix_over(flights, common.value()) }
+}
+
 // Returns the odds of one departure, drawn at random from all of these.
 pub fn of_any(flights: [Departures]) -> Odds {
+  claim result.is_mix_of(flights)
+
   // Each departure is scaled to the same whole weight, so that all are equally likely.
   common = fraction.common_multiple(flights.map(flight => flight.odds.total()))
-  var weights = List<Nat>()
-  for flight in flights {
+  var mixed = Odds { weights: [] }
+  for at, flight in flights {
+    invariant mixed.is_mix_over(flights[..at], common.value())
+
     scale = fraction.without_factor(common, flight.odds.total()).mul(nat(flight.times))
-    weights.grow_to(flight.odds.weights.size, nat(0))
-    for count, weight in flight.odds.weights {
-      weights[count] = weights[count].add(weight.mul(scale))
-    }
+    mixed.add_scaled(flight.odds, scale)
   }
 
-  Odds { weights }
+  prove common.value() > 0 and mixed.is_mix_over(flights, common.value())
+  mixed
 }
 
 // So many parties depend on each other that counting their orders would take too much effort.

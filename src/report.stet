@@ -145,6 +145,8 @@ pub fn schedule_overview(flights: [Rated]) -> Text {
 
 // `ratings` are those over the whole schedule.
 pub fn flight_table(flights: [Rated], ratings: [Rating], style: Style) -> Text {
+  claim before Rated.could_save(_, rule) { rule == score.first_best(ratings) }
+
   chosen = score.first_best(ratings)
   var rows: List<List<Text>> = [["Flight", "Times", "Passengers", "Could save", "Best rule"]]
   for flight in flights {

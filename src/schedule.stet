@@ -16,6 +16,8 @@ pub fn is_in(files: [List<Statement>]) -> Bool { files.any(file => file.any(star
 
 // Returns the `rows` lines above a file's first flight, and refuses any line that needs a flight.
 fn shared_cabin(above: [Statement], has_flights: Bool) -> List<Statement> {
+  claim if succeeds { result.all(statement => statement.keyword is :rows) }
+
   for statement in above {
     if statement.keyword is :rows {
       if not has_flights {
@@ -44,8 +46,18 @@ fn read_times(lines: [Statement]) -> Times {
   times
 }
 
+// Whether these lines alone say who is aboard, who travels together and who boards early.
+spec fn Entry.follows(self, lines: [Statement]) -> Bool {
+  flight.hold_everyone_once(@flight.parties, lines, @flight.seats)
+    and flight.follow_party_lines(@flight.parties, lines, @flight.seats)
+    and flight.follow_early_lines(@flight.parties, lines, @flight.seats)
+}
+
 // `lines` are those between the flight's own `flight` line and the next.
 fn read_entry(name: Str, lines: [Statement], cabin: [Statement], rules: [Statement]) -> Entry {
+  proved require cabin.all(statement => statement.keyword is :rows), rules.all(is_about_rules)
+  claim if succeeds { result.follows(lines) }
+
   times = read_times(lines)
   var alone = lines.filter(statement => not is_about_rules(statement))
   alone.retain(statement => statement.keyword is not :times)
@@ -58,8 +70,20 @@ fn read_entry(name: Str, lines: [Statement], cabin: [Statement], rules: [Stateme
   Entry { name, times, flight: assembled }
 }
 
+// The lines below each of a file's `flight` lines, as far as the next.
+spec fn lines_by_flight(file: [Statement]) -> [[Statement]] {
+  file.split_where(statement => statement.keyword is :flight)[1..]
+}
+
+spec fn follow_in_turn(entries: [Entry], sections: [[Statement]]) -> Bool {
+  entries.size == sections.size and every at, entry in entries { entry.follows(sections[at]) }
+}
+
 // Returns the flights in the order that they're given. Each has all of the rules.
 pub fn read(files: [List<Statement>]) -> List<Entry> {
+  // Every flight is there, and nothing about its passengers comes from another's lines.
+  claim if succeeds { follow_in_turn(result, files.flat_map(lines_by_flight)) }
+
   rules = files.flat_map(file => file.filter(is_about_rules))
 
   // A line that is in no flight is refused first, since some flight may be wrong for the lack of
@@ -70,13 +94,20 @@ pub fn read(files: [List<Statement>]) -> List<Entry> {
 
   var entries = List<Entry>(), names = Set<Text>()
   for at, file in files {
-    sections = file.split_where(starts_flight)
-    for index, heading in file.filter(starts_flight) {
+    invariant follow_in_turn(entries, files[..at].flat_map(lines_by_flight))
+
+    sections = file.split_where(starts_flight)[1..]
+    headings = file.filter(starts_flight)
+    prove sections == lines_by_flight(file)
+    prove sections.size == headings.size
+    for index, heading in headings {
+      invariant follow_in_turn(entries, files[..at].flat_map(lines_by_flight) + sections[..index])
+
       name = heading.words.join(" ")
       if name.is_empty() { fail heading.mistake("a flight needs a name") }
       if names.has(name) { fail heading.mistake("another flight is named {name}") }
       names.add(name)
-      entries.push(read_entry(name, sections[index + 1], cabins[at], rules))
+      entries.push(read_entry(name, sections[index], cabins[at], rules))
     }
   }
 

@@ -88,7 +88,7 @@ pub fn Score.passes(self) -> Map<Seat, Int> {
 }
 
 // Whether a rule disturbs fewer people than another, or as many and has no more blockages.
-spec fn Rating.is_as_good_as(self, other: Rating) -> Bool {
+pub spec fn Rating.is_as_good_as(self, other: Rating) -> Bool {
   @disturbances.versus(other.disturbances) < 0
     or (@disturbances.versus(other.disturbances) == 0 and @blockages.versus(other.blockages) <= 0)
 }
@@ -118,6 +118,12 @@ pub fn best(ratings: [Rating]) -> List<Rating> {
 
 // Returns the index of the best rule, or of the first of those that tie.
 pub fn first_best(ratings: [Rating]) -> Int {
+  claim 0 <= result < ratings.size
+  claim every other in ratings { ratings[result].is_as_good_as(other) }
+  claim every earlier in ratings[..result] {
+    any other in ratings { not earlier.is_as_good_as(other) }
+  }
+
   ratings.find_where(rating => not ratings.any(other => other.beats(rating)))
     else panic("no rule is best")
 }
