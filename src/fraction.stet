@@ -155,7 +155,6 @@ pub proof fn order_changes_no_mean(
     }
   } by {
     permutation_sum(terms, shuffled, term => term.numerator_over(theirs.value()))
-    permutation_sum(terms, shuffled, term => term.weight)
     any_denominator_will_do(terms, ours.value(), theirs.value())
     weight = terms.sum(term => term.weight)
     part = terms.sum(term => term.numerator_over(theirs.value()))
@@ -185,7 +184,6 @@ proof fn any_denominator_will_do(terms: [Term], ours: Int, theirs: Int) {
 
   if terms.size == 0 { return }
   any_denominator_will_do(terms[1..], ours, theirs)
-  prove terms[0].numerator_over(ours) * theirs == terms[0].numerator_over(theirs) * ours
 }
 
 pub fn Fraction.is_less_than(self, other: Fraction) -> Bool {

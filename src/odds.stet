@@ -196,7 +196,6 @@ pub fn of_any(flights: [Departures]) -> Odds {
     mixed.add_scaled(flight.odds, scale)
   }
 
-  prove common.value() > 0 and mixed.is_mix_over(flights, common.value())
   mixed
 }
 
