@@ -1,16 +1,20 @@
 # Notes
 
 ## Open questions about the spec
-- **Is a mistake in a file's cabin refused if every flight there has `rows` of its own?** No. The
-  ticket refuses a flight that would be refused alone, and no flight uses those lines.
+- **What should happen to a party that a batch's cut runs through?** The ticket cuts after every N
+  passengers, which would split it, and rule 1 outranks that. So the whole party takes the earliest
+  batch of any member, as it does with groups, and everyone else keeps the ticket's batch and
+  number. That batch can then have more than N passengers, and a later one fewer, or even 0. If N is
+  a hard limit at the gate, the cuts would have to move instead.
 
 ## Rules that must always hold
-1. A traveling party is never split between groups.
+1. A traveling party is never split between groups, or between batches.
 2. A passenger who needs early boarding always keeps it, whatever the rule.
 3. Nobody is disturbed by a passenger across the aisle.
 4. Boarding windows, then middles, then aisles disturbs nobody when everyone travels alone and
-   nobody boards early.
-5. The odds and the averages are exact: they are what trying every possible line would give.
+   nobody boards early, with or without batches.
+5. The odds and the averages are exact: they are what trying every possible line would give, for
+   the groups and batches that the report shows.
 6. No other rule disturbs fewer people on average than the one that is called best, and some rule
    is always called best. That holds for one flight, and over a schedule.
 7. Companions side by side in a block use one aisle, and exactly the seated strangers between that
@@ -18,7 +22,10 @@
 8. A schedule's odds and averages are exactly its flights' own, weighted by their departures. Every
    flight counts, and their order changes none of those numbers.
 9. A flight in a schedule has just the numbers that it would have alone, and these rules hold on it.
-   No party, early boarder or empty seat carries over to another flight.
+   No party, early boarder or empty seat carries over to another flight, and each is cut into
+   batches by its own passengers.
+10. Batches never change the order of a rule's groups: everyone in one group boards before everyone
+    in the next.
 
 ## Other rules
 - Early boarding wins over the zero of windows, middles, aisles. An early boarder in an aisle seat
@@ -27,7 +34,10 @@
   one is refused, and the center of a block of five counts as a window.
 - A disturbance is one seated passenger getting up for one arriving party. Someone who lets a couple
   in counts once, and someone who gets up for two strangers in turn counts twice.
-- A party whose seats are in several groups takes the earliest.
+- A party whose seats are in several groups takes the earliest. All of its members count toward
+  that group's batches, each at their own seat.
+- A batch that is left empty, because its passengers board earlier with their parties, keeps its
+  number and shows as 0 in `Group sizes`.
 - The best rule has the fewest expected disturbances. Blockages only break ties.
 - The odds may be left out, with exit code 3, and are never estimated. That starts at about 25
   parties seated apart in 180 seats.
@@ -36,7 +46,8 @@
 - A seat that is on both the aisle and the wall is a window.
 - Whether a seat is a window, a middle or an aisle goes by its own nearest aisle, whichever one its
   passenger uses.
-- Early boarders and their whole parties form one group, in random order like any other.
+- Early boarders and their whole parties form one group, in random order like any other. It's never
+  cut into batches.
 - A `party` or `early` line that names an empty seat is refused, and so is a seat in two parties.
 - A word names only the seats that the cabin has, so a range may take in missing rows, and rows that
   lack one of its letters. Any line but a `group` is refused if one of its words names no seat at
@@ -55,7 +66,10 @@
   every machine.
 - A flight's name is its words with one space between them, and capitals matter. `--flight` takes
   the name in that form.
-- A `flight` line doesn't end a rule, so a `group` below it still joins the last rule in its file.
+- A `flight` line doesn't end a rule, so a `group` or `batch` below it still joins the last rule in
+  its file.
+- A mistake in a file's cabin isn't refused if no flight uses that cabin, because every flight there
+  has `rows` of its own.
 - A mistake in the rules would refuse any flight alone, so its message names the first flight.
 - A mistake in the input, with exit code 1, comes before a `--flight` or `--groups` that doesn't
   suit the input, with exit code 2. `--flight` exits 2 on input that isn't a schedule.
