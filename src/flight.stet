@@ -1,5 +1,6 @@
 // Builds a flight from the statements that describe it, and refuses one that makes no sense.
 
+import ./batch { BatchSize }
 import ./cabin { Seat }
 import ./party { Party }
 import ./pattern
@@ -268,6 +269,11 @@ fn read_parties(statements: [Statement], seats: [Seat]) -> List<Party> {
   parties.sorted_by(party => party.seats[0].row)
 }
 
+fn parse_batch_size(words: [Text]) -> BatchSize? {
+  [number] = words else return none
+  BatchSize.of(try number.parse_digits(10))
+}
+
 // A group may name seats that this cabin lacks, so that one file of rules can serve many cabins.
 fn read_rules(statements: [Statement], parties: [Party]) -> List<Rule> {
   // There is a rule to name as best, and no rule leaves a passenger out.
@@ -284,12 +290,24 @@ fn read_rules(statements: [Statement], parties: [Party]) -> List<Rule> {
 
       rules.push(Rule { name, groups: [] })
       headings.push(statement)
-    } else if statement.keyword is :group {
+    } else if statement.keyword is :group | :batch {
       if headings.last()?.file != statement.file {
-        fail statement.mistake("a group has to follow a rule")
+        fail statement.mistake("a {statement.keyword.name} has to follow a rule")
       }
 
-      rules[rules.size - 1].groups.push(statement.patterns())
+      edit rule = rules[rules.size - 1]
+      if statement.keyword is :group {
+        rule.groups.push(statement.patterns())
+      } else {
+        size = parse_batch_size(statement.words)
+          else fail statement.mistake("expected passengers from 1 to 999, as in: batch 25")
+
+        if rule.batch_size is not none {
+          fail statement.mistake("this rule already has a batch line")
+        }
+
+        rule.batch_size = size
+      }
     }
   }
 
@@ -307,7 +325,7 @@ fn read_rules(statements: [Statement], parties: [Party]) -> List<Rule> {
   rules
 }
 
-// The statements may come in any order, except that a rule's groups follow it.
+// The statements may come in any order, except that a rule's `group` and `batch` lines follow it.
 pub fn assemble(statements: [Statement]) -> Flight {
   claim if succeeds { hold_everyone_once(result.parties, statements, result.seats) }
   claim if succeeds { follow_party_lines(result.parties, statements, result.seats) }

@@ -135,7 +135,7 @@ test "any word but `all` needs a row on a party or early line, and on no other" 
 
       for words in [copy word, "1 {word}", "{word} 1", "all {word}"] {
         for keyword in Keyword.all.filter(
-          keyword => keyword is not :rows | :rule | :flight | :times
+          keyword => keyword is not :rows | :rule | :batch | :flight | :times
         ) {
           expected: Text = if rows.is_empty() and keyword is :party | :early {
             "f:5: {word} needs a row, as in 12A or window:10-19"
@@ -184,6 +184,40 @@ test "a group doesn't join a rule in another file" {
   first = statement.parse_file("a", "rows 1 A|B\noccupied all\nrule r\ngroup A")
   expect assemble(first + statement.parse_file("b", "group B")) fails Mistake {
     message: "b:1: a group has to follow a rule",
+  }
+}
+
+test "a batch line belongs to the last rule above it, wherever it stands among the groups" {
+  lines =
+    each("batch 25; group A; group B", "group A; batch 25; group B", "group A; group B; batch 25")
+  flight = read("rows 1 A|B; occupied all; rule p; group all; rule q; {lines}; rule r; group all")
+  expect flight.rules == [
+    Rule { ..rule_of("all"), name: "p" },
+    Rule { ..rule_of("A, B"), name: "q", batch_size: 25 },
+    Rule { ..rule_of("all"), name: "r" },
+  ]
+}
+
+test "a rule has at most one batch line, with one number from 1 to 999" {
+  start = "rows 1 A|B; occupied all; rule r; group all"
+  for words in ["", "0", "1000", "-1", "+1", "1.5", "2 3", "1A", "all", "9".repeat(30)] {
+    expect mistake_in("{start}; batch {words}")
+      == "f:5: expected passengers from 1 to 999, as in: batch 25"
+  }
+
+  expect mistake_in("{start}; batch 4; group A; batch {each(4, 5)}")
+    == "f:7: this rule already has a batch line"
+  expect read("{start}; batch 1; rule q; batch 999; group all").rules.map(rule => rule.batch_size)
+    == [1, 999]
+}
+
+test "a batch line needs a rule above it in its own file" {
+  expect mistake_in("rows 1 A|B; occupied all; batch 4; rule r; group all")
+    == "f:3: a batch has to follow a rule"
+
+  first = statement.parse_file("a", "rows 1 A|B\noccupied all\nrule r\ngroup all")
+  expect assemble(first + statement.parse_file("b", "batch 4")) fails Mistake {
+    message: "b:1: a batch has to follow a rule",
   }
 }
 

@@ -97,7 +97,8 @@ pub fn no_odds(tangle: TooTangled, flight_name: Str? = none) -> Text {
     """
 }
 
-// Lists the passengers in each of the rule's own groups, which come after the early boarders.
+// Lists the passengers in each of the rule's own groups or batches, which come after the early
+// boarders.
 fn group_sizes(score: Score) -> Text {
   own_groups = score.groups[1..score.groups.size - 1]
   own_groups.map(group => "{group.sum(party => party.seats.size)}").join(" ")

@@ -1,12 +1,13 @@
 // Grouping rules, and the group that a rule gives each party.
 
+import ./batch { BatchSize }
 import ./cabin { Seat, Walk }
 import ./party { Party }
 import ./pattern { Pattern }
 
 // The groups are in the order that they're called, and each is the seats that match any of its
-// patterns.
-pub data Rule { name: Text, groups: List<List<Pattern>> }
+// patterns. With a `batch_size`, each is called in batches.
+pub data Rule { name: Text, groups: List<List<Pattern>>, batch_size: BatchSize? = none }
 
 // The number of the group that boards before all of a rule's own, which are numbered from 1.
 pub const early_group = 0
@@ -26,7 +27,7 @@ fn Rule.group_of_seat(self, seat: Seat) -> Int {
 // Returns true if one of the rule's groups names the seat.
 pub fn Rule.covers(self, seat: Seat) -> Bool { @group_of_seat(seat) <= @groups.size }
 
-// Returns the number on the boarding pass of everyone in the party.
+// Returns the party's group, as numbered before any is cut into batches.
 pub fn Rule.group_of(self, party: Party) -> Int {
   claim 0 <= result <= @groups.size + 1
   claim (result == early_group) == party.needs_early_boarding
@@ -47,8 +48,8 @@ pub spec fn Rule.sorts_into(self, parties: [Party], groups: [List<Party>]) -> Bo
   }
 }
 
-// Returns the parties in each group, by its number. Some groups may be empty.
-pub fn Rule.call_groups(self, parties: [Party]) -> List<List<Party>> {
+// Returns the parties in each group, before any is cut into batches. Some groups may be empty.
+fn Rule.whole_groups(self, parties: [Party]) -> List<List<Party>> {
   // Each party boards whole, in its own group and in no other.
   claim @sorts_into(parties, result)
   claim every party in parties { result[@group_of(party)].has(party) }
@@ -61,6 +62,16 @@ pub fn Rule.call_groups(self, parties: [Party]) -> List<List<Party>> {
 
   var groups = List.filled(@groups.size + 2, List<Party>())
   for party in parties { groups[@group_of(party)].push(party) }
+
+  groups
+}
+
+// Returns the parties by the number on their boarding passes. Each batch is a group of its own.
+pub fn Rule.call_groups(self, parties: [Party]) -> List<List<Party>> {
+  whole = @whole_groups(parties)
+  size = @batch_size else return whole
+  var groups: List<List<Party>> = [whole[early_group]]
+  for group in whole[1..] { groups.append(batch.cut(group, size)) }
 
   groups
 }

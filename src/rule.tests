@@ -23,3 +23,19 @@ test "a party that needs early boarding comes before every group" {
       .call_groups([party_in("9A"), early])[0]
     == [early]
 }
+
+test "each group's batches are numbered on from the last, and early boarders aren't cut" {
+  early = ["1C", "1D"].map(name => Party([seat(name)], needs_early_boarding: true))
+  (front, back, middle) = (party_in("1A"), party_in("2A"), party_in("3B"))
+  rule = Rule { ..rule_of("window, 9, all"), batch_size: 1 }
+  expect rule.call_groups(early + [front, back, middle])
+    == [early, [back], [front], [], [middle], []]
+}
+
+test "companions are counted in the group that they board in, and not in their seats' own" {
+  (couple, window, aisle, other) =
+    (party_in("1A 3C"), party_in("2A"), party_in("1C"), party_in("2C"))
+  rule = Rule { ..rule_of("window, aisle"), batch_size: 2 }
+  expect rule.call_groups([couple, window, aisle, other])
+    == [[], [couple, window], [], [aisle, other], []]
+}

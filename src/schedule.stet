@@ -10,7 +10,7 @@ pub data Entry { name: Text, times: Times, flight: Flight }
 
 fn starts_flight(statement: Statement) -> Bool { statement.keyword is :flight }
 
-fn is_about_rules(statement: Statement) -> Bool { statement.keyword is :rule | :group }
+fn is_about_rules(statement: Statement) -> Bool { statement.keyword is :rule | :group | :batch }
 
 pub fn is_in(files: [List<Statement>]) -> Bool { files.any(file => file.any(starts_flight)) }
 

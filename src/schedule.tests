@@ -62,6 +62,18 @@ test "every flight has every rule, wherever it stands" {
     == "b:4: a group has to follow a rule (flight X)"
 }
 
+test "a batch line is its rule's on every flight, even below a flight line" {
+  entries = entries_in([
+    "rows 1 A|B; rule p; batch 2; group all; rule q; flight X; occupied all; batch 1; flight Y; group all; occupied all",
+  ])
+
+  expected =
+    alone("rows 1 A|B; occupied all; rule p; batch 2; group all; rule q; batch 1; group all")
+  expect entries.map(entry => entry.flight) == [expected, expected]
+  expect mistake_in([any_order, "rows 1 A|B; flight X; occupied all; batch 1"])
+    == "b:4: a batch has to follow a rule (flight X)"
+}
+
 const one_flight = "rows 1 A|B; flight X 1; occupied all"
 
 test "a flight needs a name of its own" {

@@ -3,7 +3,7 @@
 import ./cabin { Seat }
 import ./pattern { Pattern }
 
-pub type Keyword = rows | occupied | empty | party | early | rule | group | flight | times
+pub type Keyword = rows | occupied | empty | party | early | rule | group | batch | flight | times
 
 pub data Statement { file: Text, line: Int, keyword: Keyword, words: List<Text> }
 

@@ -32,7 +32,7 @@ test "each line is read, with its own number, however the lines end" (lines: Lis
 
 test "an unknown keyword is refused" {
   expect parse_file("f", "\nseats 1A") fails Mistake {
-    message: "f:2: a line can't begin with seats, only with: rows, occupied, empty, party, early, rule, group, flight, times",
+    message: "f:2: a line can't begin with seats, only with: rows, occupied, empty, party, early, rule, group, batch, flight, times",
   }
 }
 
