@@ -105,6 +105,13 @@ test "rows in a file with no flight are refused, before the flight that lacks th
     == "b:3: these rows are in a file that has no flight"
 }
 
+test "a mistake in a file's cabin isn't refused if no flight uses that cabin" {
+  start = "rows 1 A|A; flight X; rows 1 A|B; occupied all"
+  expect mistake_in([start, any_order]) == "no mistake"
+  expect mistake_in(["{start}; flight Y; occupied all", any_order])
+    == "a:1: a letter is used twice in the row (flight Y)"
+}
+
 test "a flight that would be refused alone is named" {
   expect mistake_in(["{one_flight}; flight Y", any_order])
     == "nobody is aboard: add a line such as: occupied all (flight Y)"
