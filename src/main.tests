@@ -396,7 +396,7 @@ fn printed_layout(row: Str) -> Text {
 
 test "the printed groups, odds and averages are those of trying every line" with scenarios {
   with_tool(() => {
-    for sample in model.samples() {
+    for sample in model.samples() + model.samples_in_batches() {
       ran = run_command("--exact --groups -", input: sample.text())
       expect ran.exit_code == 0
       [_, seat_map, odds_table, comparison, _] =
@@ -418,6 +418,8 @@ test "the printed groups, odds and averages are those of trying every line" with
       expect odds_table[1..].map(row => row.words().list()[..3].join(" ")) == rows
       expect comparison[1].words().list()[1..3].join(" ")
         == "{ratio(total, tried.lines)} {ratio(tried.blockages, tried.lines)}"
+      expect comparison[1].words().list()[3..].join(" ")
+        == sample.group_sizes().map(size => "{size}").join(" ")
     }
   })
 }
@@ -853,8 +855,8 @@ fn printed_rows(stdout: Str) -> List<Text> {
 test "a schedule's report is that of boarding every line of every departure, in either order"
     with scenarios {
   with_tool(() => {
-    for seed in 0..150 {
-      drawn = model.timetable(seed)
+    for drawn in List.filled_by(150, model.timetable)
+        + List.filled_by(50, model.timetable_in_batches) {
       for timetable in [
         copy drawn,
         model.Timetable { ..drawn, flights: drawn.flights.reversed() },
@@ -869,8 +871,8 @@ test "a schedule's report is that of boarding every line of every departure, in 
 
 test "--flight prints just what the flight would alone" with scenarios {
   with_tool(() => {
-    for seed in 0..30 {
-      timetable = model.timetable(seed)
+    for timetable in List.filled_by(30, model.timetable)
+        + List.filled_by(10, model.timetable_in_batches) {
       rule_lines = timetable.rules.map(rule => rule.text()).join("")
       for flight in timetable.flights {
         alone = run_command("--exact --groups -", input: flight.text() + rule_lines)

@@ -7,7 +7,12 @@ import random
 data Passenger { row: Int, column: Int, party: Int, seat_group: Int, is_early: Bool }
 
 // `layouts` has each row's layout, by its number.
-pub type Sample { layouts: Map<Int, Text>, group_count: Int, passengers: List<Passenger> }
+pub type Sample {
+  layouts: Map<Int, Text>,
+  group_count: Int,
+  passengers: List<Passenger>,
+  batch_size: Int? = none,
+}
 
 const uniform_layouts: List<Text> = [
   "ABC|DEF",
@@ -81,6 +86,21 @@ pub fn samples() -> List<Sample> {
   List.filled_by(300, uniform_sample) + List.filled_by(300, mixed_sample)
 }
 
+// Returns the same flights with a batch line. Their parties are scattered, so many are on a cut.
+// There are also 300 of up to six people who travel alone.
+pub fn samples_in_batches() -> List<Sample> {
+  var rng = random.new(1)
+  alone = List.filled_by(300, seed => {
+    var sample = mixed_sample(seed)
+    rng.shuffle(edit sample.passengers)
+    sample.passengers.truncate(6)
+    for number, edit who in sample.passengers { who.party = number }
+    Sample { ..sample, batch_size: rng.between(1, 4) }
+  })
+
+  samples().map(sample => Sample { ..sample, batch_size: rng.between(1, 9) }) + alone
+}
+
 // Returns every way to seat two parties in a center block, with or without empty seats. A third
 // party sits by the left aisle, so that the blockages show who uses that one.
 pub fn center_blocks() -> List<Sample> {
@@ -137,9 +157,13 @@ fn Sample.without_rule(self) -> Text {
   text + @line("early", who => who.is_early)
 }
 
+fn batch_line(batch_size: Int?) -> Text {
+  if batch_size is some(size) { "batch {size}\n" } else { "" }
+}
+
 // Writes the flight as the program's input.
 pub fn Sample.text(self) -> Text {
-  var text = @without_rule() + "rule sample\n"
+  var text = @without_rule() + "rule sample\n" + batch_line(@batch_size)
   for group in 1..=@group_count { text += @line("group", who => who.seat_group == group) }
   text
 }
@@ -155,11 +179,48 @@ fn Sample.group(self, party: Int) -> Int {
     else panic("nobody")
 }
 
-// Returns each passenger's group by seat name. A group that no seat is in gets no line in the
-// input, and so no number.
+// `numbers` has the number on each party's boarding pass, and `last` is the last to be called.
+data Calls { numbers: Map<Int, Int> = Map(), last: Int = 0 }
+
+// Walks the cabin from the back for each group, and calls a new number whenever a batch is full. A
+// party keeps the first number that a member is handed. A group that no seat is in gets no line in
+// the input, and so no number.
+fn Sample.calls(self) -> Calls {
+  var calls = Calls {}
+  for who in @passengers {
+    if who.is_early { calls.numbers[who.party] = 0 }
+  }
+
+  for group in Set.of(@passengers.map(who => who.seat_group)).keys().sorted() {
+    calls.last += 1
+    var in_batch = 0
+    for row in reverse @layouts.keys().sorted() {
+      for column in 0..@layouts[row].size {
+        who = @passengers.first_where(who => who.row == row and who.column == column) else continue
+        if @group(who.party) != group { continue }
+        if in_batch == @batch_size {
+          calls.last += 1
+          in_batch = 0
+        }
+
+        in_batch += 1
+        if not calls.numbers.has(who.party) { calls.numbers[who.party] = calls.last }
+      }
+    }
+  }
+
+  calls
+}
+
+// Returns each passenger's group by seat name.
 pub fn Sample.boarding_passes(self) -> Map<Text, Int> {
-  written = Set.of(@passengers.map(who => who.seat_group))
-  Map.of(@passengers, who => (@seat_name(who), written.count(group => group <= @group(who.party))))
+  numbers = @calls().numbers
+  Map.of(@passengers, who => (@seat_name(who), numbers[who.party]))
+}
+
+pub fn Sample.group_sizes(self) -> List<Int> {
+  calls = @calls()
+  List.filled_by(calls.last, at => @passengers.count(who => calls.numbers[who.party] == at + 1))
 }
 
 // Returns the last column of the passenger's run, going left or right by `step`. An aisle ends a
@@ -222,24 +283,30 @@ fn Sample.board(self, line: [Int], edit outcome: Outcome) {
   outcome.lines_by_disturbances[disturbances] += 1
 }
 
-fn Sample.board_each_way(self, line: [Int], waiting: [Int], edit outcome: Outcome) {
+fn Sample.board_each_way(
+  self,
+  numbers: Map<Int, Int>,
+  line: [Int],
+  waiting: [Int],
+  edit outcome: Outcome,
+) {
   if waiting.is_empty() { return @board(line, edit outcome) }
   for next in waiting {
-    if waiting.any(other => @group(other) < @group(next)) { continue }
-    @board_each_way(line + [next], waiting.filter(other => other != next), edit outcome)
+    if waiting.any(other => numbers[other] < numbers[next]) { continue }
+    @board_each_way(numbers, line + [next], waiting.filter(other => other != next), edit outcome)
   }
 }
 
 pub fn Sample.try_every_line(self) -> Outcome {
   var outcome = Outcome {}
-  @board_each_way([], @parties(), edit outcome)
+  @board_each_way(@calls().numbers, [], @parties(), edit outcome)
   outcome
 }
 
 pub data Listed { name: Text, times: Int, sample: Sample }
 
 // `groups` has the group of each seat that is taken on any flight, by the seat's name.
-pub data Candidate { name: Text, groups: Map<Text, Int> }
+pub data Candidate { name: Text, groups: Map<Text, Int>, batch_size: Int? = none }
 
 pub data Timetable { flights: List<Listed>, rules: List<Candidate> }
 
@@ -274,12 +341,25 @@ pub fn timetable(seed: Int) -> Timetable {
   Timetable { flights, rules }
 }
 
+// The same, but each rule is also tried with a batch line.
+pub fn timetable_in_batches(seed: Int) -> Timetable {
+  var drawn = timetable(seed), rng = random.new(u64(seed))
+  batched = drawn.rules.map(rule => Candidate {
+    ..rule,
+    name: "{rule.name}b",
+    batch_size: rng.between(1, 6),
+  })
+
+  drawn.rules.append(batched)
+  drawn
+}
+
 pub fn Listed.passenger_count(self) -> Int { @sample.passengers.size }
 
 pub fn Listed.text(self) -> Text { @sample.without_rule() }
 
 pub fn Candidate.text(self) -> Text {
-  var text = "rule {@name}\n"
+  var text = "rule {@name}\n" + batch_line(@batch_size)
   for number in 1..=3 {
     seats = @groups.keys().filter(seat => @groups[seat] == number)
     if not seats.is_empty() { text += "group {seats.join(" ")}\n" }
@@ -300,7 +380,7 @@ const lines_per_departure = 720
 pub fn Candidate.try_every_departure(self, flights: [Listed]) -> Outcome {
   var outcome = Outcome {}
   for flight in flights {
-    var sample = copy flight.sample
+    var sample = Sample { ..flight.sample, batch_size: @batch_size }
     for edit who in sample.passengers { who.seat_group = @groups[flight.sample.seat_name(who)] }
     tried = sample.try_every_line()
     repeats = flight.times * lines_per_departure / tried.lines
