@@ -1,5 +1,7 @@
 // Grouping rules, and the group that a rule gives each party.
 
+part proofs/rule
+
 import ./batch { BatchSize }
 import ./cabin { Seat, Walk }
 import ./party { Party }
@@ -41,24 +43,57 @@ pub fn Rule.group_of(self, party: Party) -> Int {
   @group_of_seat(first_called)
 }
 
-// Whether each of the groups has the parties whose number it is, and no others.
-pub spec fn Rule.sorts_into(self, parties: [Party], groups: [List<Party>]) -> Bool {
-  groups.size == @groups.size + 2 and every number, group in groups {
-    group == parties.filter(party => @group_of(party) == number)
+// The parties who board in a group, whichever of its batches they're in.
+spec fn Rule.members(self, parties: [Party], group: Int) -> [Party] {
+  parties.filter(party => @group_of(party) == group)
+}
+
+spec fn Rule.batches_in(self, parties: [Party], group: Int) -> Int {
+  claim result >= 1
+
+  if @batch_size is some(size) and group != early_group {
+    batch.count_in(@members(parties, group), size)
+  } else {
+    1
   }
 }
 
-// Returns the parties in each group, before any is cut into batches. Some groups may be empty.
+// The number of a group's first batch, which follows on from the batches of the groups before it.
+spec fn Rule.first_number(self, parties: [Party], group: Int) -> Int {
+  claim result >= group
+  claim if @batch_size is none and group >= 0 { result == group }
+
+  if group <= 0 {
+    0
+  } else {
+    @first_number(parties, group - 1) + @batches_in(parties, group - 1)
+  }
+}
+
+// The number on the boarding pass of everyone in the party, if these parties are aboard.
+pub spec fn Rule.number_of(self, parties: [Party], party: Party) -> Int {
+  claim (result == early_group) == party.needs_early_boarding
+  claim if @batch_size is none { result == @group_of(party) }
+
+  group = @group_of(party)
+  if @batch_size is some(size) and group != early_group {
+    @first_number(parties, group) + batch.number_of(@members(parties, group), size, party)
+  } else {
+    @first_number(parties, group)
+  }
+}
+
+// Whether each of the groups has the parties whose number it is, and no others.
+pub spec fn Rule.sorts_into(self, parties: [Party], groups: [List<Party>]) -> Bool {
+  groups.size == @first_number(parties, @groups.size + 2) and every number, group in groups {
+    group == parties.filter(party => @number_of(parties, party) == number)
+  }
+}
+
+// Returns the parties in each group, before any is cut into batches.
 fn Rule.whole_groups(self, parties: [Party]) -> List<List<Party>> {
-  // Each party boards whole, in its own group and in no other.
-  claim @sorts_into(parties, result)
-  claim every party in parties { result[@group_of(party)].has(party) }
-
-  // Those who need early boarding are in the first group to board, and nobody else is.
-  claim every party in parties { result[0].has(party) == party.needs_early_boarding }
-
-  // Finding a party's group searches the whole rule, which may have a group for every seat.
-  claim Rule.group_of.calls.size <= parties.size
+  claim result.size == @groups.size + 2
+  claim every number, group in result { group == @members(parties, number) }
 
   var groups = List.filled(@groups.size + 2, List<Party>())
   for party in parties { groups[@group_of(party)].push(party) }
@@ -66,13 +101,40 @@ fn Rule.whole_groups(self, parties: [Party]) -> List<List<Party>> {
   groups
 }
 
-// Returns the parties by the number on their boarding passes. Each batch is a group of its own.
+// Returns the parties in each group, by its number. Each batch is a group of its own, and some
+// groups may be empty.
 pub fn Rule.call_groups(self, parties: [Party]) -> List<List<Party>> {
+  // Each party boards whole, in its own group and in no other.
+  claim @sorts_into(parties, result)
+  claim every party in parties { result[@number_of(parties, party)].has(party) }
+
+  // Those who need early boarding are in the first group to board, and nobody else is.
+  claim every party in parties { result[0].has(party) == party.needs_early_boarding }
+
+  // Without a batch line, the groups are just the rule's own.
+  claim if @batch_size is none {
+    result.size == @groups.size + 2
+      and every number, group in result { group == @members(parties, number) }
+  }
+
+  // Finding a party's group searches the whole rule, which may have a group for every seat.
+  claim Rule.group_of.calls.size <= parties.size
+
   whole = @whole_groups(parties)
   size = @batch_size else return whole
   var groups: List<List<Party>> = [whole[early_group]]
-  for group in whole[1..] { groups.append(batch.cut(group, size)) }
+  for group in 1..whole.size {
+    invariant groups.size == @first_number(parties, group)
+    invariant every number, called in groups {
+      called == parties.filter(party => @number_of(parties, party) == number)
+    }
 
+    batches = batch.cut(whole[group], size)
+    proof batches_are_numbered_on(self, parties, group, size, batches)
+    groups.append(batches)
+  }
+
+  proof @numbers_follow_the_groups(parties, whole.size)
   groups
 }
 
@@ -103,9 +165,10 @@ pub proof fn outside_in_clears_the_way(rule: Rule, parties: [Party], groups: [Li
   require every alone in parties { alone.seats.size == 1 and not alone.needs_early_boarding }
   claim party.are_out_of_the_way(groups)
 
-  prove every number, group in groups {
+  batches_keep_the_order(rule, parties, groups)
+  prove every group in groups {
     every alone in group {
-      alone.seats.size == 1 and number == Int(alone.seats[0].position()) + 1
+      alone.seats.size == 1 and rule.group_of(alone) == Int(alone.seats[0].position()) + 1
     }
   }
 

@@ -29,7 +29,9 @@ pub proof fn passes_keep_the_promises(statements: [Statement], today: Flight, sc
   if score_rules(today).find(score) is some(index) {
     chosen = today.rules[index]
     prove every party in today.parties {
-      every seat in party.seats { score.passes().get(seat) == chosen.group_of(party) }
+      every seat in party.seats {
+        score.passes().get(seat) == chosen.number_of(today.parties, party)
+      }
     } by {
       pass_is_partys(chosen, today.parties, score.groups, score.passes(), party)
     }
@@ -44,7 +46,9 @@ pub proof fn passes_keep_the_promises(statements: [Statement], today: Flight, sc
       named = today.seats.filter(seat => statement.names(seat))
       if today.parties.first_where(party => party.seats == named) is some(party) {
         prove every seat in today.seats {
-          if statement.names(seat) { score.passes().get(seat) == chosen.group_of(party) }
+          if statement.names(seat) {
+            score.passes().get(seat) == chosen.number_of(today.parties, party)
+          }
         }
       }
     }
@@ -66,10 +70,11 @@ proof fn pass_is_partys(
 ) {
   require rule.sorts_into(parties, groups), are_passes_for(passes, groups), parties.has(party)
   require every seat: Seat { flight.times_in(parties, seat) <= 1 }
-  claim every seat in party.seats { passes.get(seat) == rule.group_of(party) }
+  claim every seat in party.seats { passes.get(seat) == rule.number_of(parties, party) }
 
-  prove groups[rule.group_of(party)].has(party)
-  prove every seat in party.seats { passes.get(seat) == rule.group_of(party) } by {
+  rule.numbers_follow_the_groups(parties, rule.groups.size + 2)
+  prove groups[rule.number_of(parties, party)].has(party)
+  prove every seat in party.seats { passes.get(seat) == rule.number_of(parties, party) } by {
     if passes.get(seat) is some(number) {
       if groups[number].first_where(other => other.seats.has(seat)) is some(other) {
         has_one_party(parties, seat, party, other)
