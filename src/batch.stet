@@ -60,7 +60,6 @@ fn count_below(order: [SortKey], limit: SortKey) -> Int {
 
   below = order.partition_point(key => key < limit)
   prove order[..below].count(key => key < limit) == below
-  prove order[below..].count(key => key < limit) == 0
   below
 }
 
@@ -98,11 +97,4 @@ pub fn cut(group: [Party], size: BatchSize) -> List<List<Party>> {
 proof fn first_seat_decides(group: [Party], size: BatchSize, party: Party, first: Seat) {
   require party.seats.has(first), every seat in party.seats { not is_counted_before(seat, first) }
   claim number_of(group, size, party) == number_of_seat(group, size, first)
-
-  prove every seat in party.seats {
-    number_of_seat(group, size, first) <= number_of_seat(group, size, seat)
-  } by {
-    prove passengers_in(group).count(other => is_counted_before(other, first))
-      <= passengers_in(group).count(other => is_counted_before(other, seat))
-  }
 }

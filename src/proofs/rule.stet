@@ -2,14 +2,6 @@
 
 part of rule
 
-proof fn first_numbers_rise(rule: Rule, parties: [Party], earlier: Int, later: Int) {
-  require 0 <= earlier <= later
-  claim rule.first_number(parties, earlier) <= rule.first_number(parties, later)
-  decreases later
-
-  if earlier < later { first_numbers_rise(rule, parties, earlier, later - 1) }
-}
-
 // The numbers before a group's first are those of the groups before it.
 pub proof fn Rule.numbers_follow_the_groups(self, parties: [Party], group: Int) {
   require group >= 0
@@ -17,12 +9,7 @@ pub proof fn Rule.numbers_follow_the_groups(self, parties: [Party], group: Int) 
     (@number_of(parties, party) < @first_number(parties, group)) == (@group_of(party) < group)
   } by {
     own = @group_of(party)
-    if own < group {
-      prove @members(parties, own).has(party)
-      first_numbers_rise(self, parties, own + 1, group)
-    } else {
-      first_numbers_rise(self, parties, group, own)
-    }
+    if own < group { prove @members(parties, own).has(party) }
   }
 }
 
@@ -43,10 +30,6 @@ proof fn batches_are_numbered_on(
     rule.numbers_follow_the_groups(parties, group)
     rule.numbers_follow_the_groups(parties, group + 1)
     members = rule.members(parties, group)
-    prove every party in parties {
-      (rule.number_of(parties, party) == rule.first_number(parties, group) + at)
-        == (rule.group_of(party) == group and batch.number_of(members, size, party) == at)
-    }
 
     filter_twice(
       parties,
