@@ -31,6 +31,15 @@ awk 'BEGIN {
 timeout 60 "$PROGRAM" --summary longest one_by_one > out || { echo "one by one: exit code $?"; exit 1; }
 grep -q '^One by one  *0\.000  *5\.000 ' out
 
+# Batches of one make a group for each seat too. From the left, A, B and C disturb nobody, and D, E
+# and F three in each row. The largest batches end in the middle of a row.
+printf 'rule Ones\nbatch 1\ngroup all\nrule Most\nbatch 999\ngroup all\n' > batches
+timeout 60 "$PROGRAM" --groups longest batches > out || { echo "batches: exit code $?"; exit 1; }
+grep -q '^  1  A:5989 B:5990 C:5991 | D:5992 E:5993 F:5994$' out
+grep -q '^Ones  *2997\.000 ' out
+grep -q '^833  A:1 B:1 C:1 | D:2 E:2 F:2$' out
+grep -q '^Most  *2997\.000 .*  999 999 999 999 999 999$' out
+
 # The largest cabin, in two parties that run its whole length. EFGH is a run in the middle of its
 # block, and goes in from the left. So D gets up in all 999 rows or in none, and I never does.
 cat > widest <<END
@@ -42,6 +51,10 @@ END
 timeout 60 "$PROGRAM" widest rules > out || { echo "widest: exit code $?"; exit 1; }
 grep -q '^25,974 passengers in 25,974 seats: 2 parties' out
 grep -q '^Random  *499\.500 ' out
+
+# Each of those parties is far larger than a batch, and stays whole.
+timeout 60 "$PROGRAM" --summary widest batches > out || { echo "widest batches: exit code $?"; exit 1; }
+grep -q '^Ones  *999\.000  *1\.000  21978 0 0 0 3996 0 ' out
 
 # Every passenger is in a party that is scattered over the cabin. That's refused without trying.
 awk 'BEGIN {
