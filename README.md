@@ -35,7 +35,7 @@ rounded numbers, and `--groups` draws the cabin with each passenger's group.
 ## Input
 
 Give one file or several, or `-` for standard input. `#` starts a comment. Lines may come in any
-order, except that a rule's groups follow it, and in a schedule so do a flight's lines.
+order, except that a rule's lines follow it, and in a schedule so do a flight's.
 
 | Line | Meaning |
 |-|-|
@@ -46,6 +46,7 @@ order, except that a rule's groups follow it, and in a schedule so do a flight's
 | `early SEATS` | These passengers need early boarding. |
 | `rule NAME` | Starts a rule. |
 | `group SEATS` | The rule's next group. A seat is in the first group that names it. |
+| `batch N` | Calls each of the rule's groups in [batches](#batches) of N passengers, from 1 to 999. A rule has at most one, anywhere among its groups. |
 | `flight NAME` | Starts a flight, and makes the input a [schedule](#a-schedule). |
 | `times N` | The flight's departures, from 1 to 9999. It's 1 if left out. |
 
@@ -60,6 +61,39 @@ A `group` word may name no seat, so that one file of rules suits many cabins. A 
 
 The exit code is 1 for a mistake in the input, 2 for a bad option or a failed read or write, and 3
 if some odds weren't counted.
+
+## Batches
+
+On the example flight, Outside in calls 65 people at once. examples/batches.txt calls them 25 at a
+time:
+
+    rule Outside in by 25
+      batch 25
+      group window
+      group middle
+      group aisle
+
+and
+
+    tmp/standup --summary examples/flight.txt examples/batches.txt
+
+prints
+
+    149 passengers in 156 seats: 9 parties, 123 traveling alone, 4 boarding early
+
+    Rule              Expected disturbances  Expected blockages  Group sizes
+    Outside in by 25                  4.500              68.204  25 25 15 25 9 25 21
+
+    Best rule: Outside in by 25
+
+The passengers who board in a group are taken from the back row to the front, and from left to right
+within a row. The first N are its first batch, the next N its second, and so on. Empty seats and
+early boarders aren't counted. Each batch boards as a group of its own, with its own number, and
+later groups are numbered on from there. In a schedule, each flight is cut by its own passengers.
+
+**A party is never split.** If its members fall in several batches, all of them board in the
+earliest, and nobody else moves. So a batch can have more than N passengers, and a later one fewer,
+or even 0.
 
 ## A schedule
 
@@ -149,9 +183,12 @@ any aircraft's: seconds for 6,000 seats, and minutes for 24,000. `--summary` ski
 Proved, for every input that is accepted, in any run that doesn't panic:
 - **Parties.** Each passenger is in exactly one party. A `party` line makes a party of just the
   seats that it names, and everyone else travels alone. Under every rule, all of a party gets one
-  group number, the earliest of its members'.
+  group number, the earliest of its members', with or without batches.
 - **Early boarding.** A party boards before all of a rule's own groups if, and only if, an `early`
   line names one of its members.
+- **Batches.** Each party gets the batch and the number described above. Everyone in one of a rule's
+  groups is called before everyone in the next. A group of N passengers or fewer stays as it is, and
+  so do all the groups of a rule with no batch size.
 - **Which aisle.** Each run uses the aisle described above, for disturbances and blockages alike. So
   companions side by side in a block never split up, and anyone else takes their nearest aisle.
 - **Who gets up.** Exactly those who sit between an arriving passenger's seat and that aisle, once
@@ -159,8 +196,8 @@ Proved, for every input that is accepted, in any run that doesn't panic:
 - **Both expected values** are the exact means over every possible line. src/lines.stet defines
   those lines.
 - **Windows, middles, aisles.** If all travel alone and none boards early, the rule whose groups are
-  `window`, `middle` and `aisle` has 0 expected disturbances. Its odds are 100% for 0, and are never
-  left out.
+  `window`, `middle` and `aisle` has 0 expected disturbances, with or without batches. Its odds are
+  100% for 0, and are never left out.
 - **The best rule.** One is always picked. Those picked are exactly the rules with the fewest
   expected disturbances and, among those, the fewest expected blockages.
 - **Two steps of the odds.** Two independent sets of odds are added correctly, and each number of
@@ -186,15 +223,15 @@ Checked at run time, with a panic if one is false:
 Only tested:
 - **The odds:** finding the linked parties, counting their orders, and that separate sets are
   independent. The odds are compared with a model that boards every possible line of 600 small
-  flights, half of which mix layouts, and of every seating of two parties in a center block. The
-  counting is compared with other methods on larger sets of parties, and the odds of full-sized
-  flights with a variance that is worked out separately.
+  flights, half of which mix layouts, of 900 with batches, and of every seating of two parties in a
+  center block. The counting is compared with other methods on larger sets of parties, and the odds
+  of full-sized flights with a variance that is worked out separately.
 - **Reading the input:** splitting it into lines, which seats a word such as `10-19AF` names,
-  building the cabin from its `rows` lines and each rule from its `group` lines, and which inputs
-  are accepted or refused. In a schedule, also each flight's name, `times` and cabin, and that every
-  flight gets all of the rules in the same order.
-- **Writing the report** as text, with its rounding. For those 600 flights, the printed layouts,
-  groups, odds and expected values are read back and compared with the model's. So are the tables
-  of 150 small schedules, with their flights in two orders, which checks that each number stands by
-  its own flight and rule.
+  building the cabin from its `rows` lines and each rule from its `group` and `batch` lines, and
+  which inputs are accepted or refused. In a schedule, also each flight's name, `times` and cabin,
+  and that every flight gets all of the rules in the same order.
+- **Writing the report** as text, with its rounding. For those 1,500 flights, the printed layouts,
+  groups, group sizes, odds and expected values are read back and compared with the model's. So are
+  the tables of 200 small schedules, 50 of them with batches. Their flights are tried in two orders,
+  which checks that each number stands by its own flight and rule.
 - The estimate behind `--effort`.

@@ -49,9 +49,9 @@ pub spec fn are_cut_from(batches: [List<Party>], group: [Party], size: BatchSize
   }
 }
 
-// Sorts seats from the back row to the front, and from left to right within a row.
 type SortKey = (Int, Int, Int)
 
+// Sorts seats from the back row to the front, and from left to right within a row.
 fn calling_key(seat: Seat) -> SortKey { (-seat.row, seat.block.number, seat.place) }
 
 fn count_below(order: [SortKey], limit: SortKey) -> Int {
