@@ -193,26 +193,26 @@ Proved, for every input that is accepted, in any run that doesn't panic:
   companions side by side in a block never split up, and anyone else takes their nearest aisle.
 - **Who gets up.** Exactly those who sit between an arriving passenger's seat and that aisle, once
   for each arriving party. So nobody gets up for a passenger in another row, or across an aisle.
-- **Both expected values** are the exact means over every possible line. src/lines.stet defines
-  those lines.
+- **Expected disturbances and blockages** are the exact means over every order in which the parties
+  could line up. src/lines.stet defines those orders.
 - **Windows, middles, aisles.** If all travel alone and none boards early, the rule whose groups are
-  `window`, `middle` and `aisle` has 0 expected disturbances, with or without batches. Its odds are
-  100% for 0, and are never left out.
+  `window`, `middle` and `aisle` has 0 expected disturbances, with or without batches. Its odds give
+  a 100% chance of 0, and are never left out.
 - **The best rule.** One is always picked. Those picked are exactly the rules with the fewest
   expected disturbances and, among those, the fewest expected blockages.
-- **Two steps of the odds.** Two independent sets of odds are added correctly, and each number of
-  disturbances is listed with its share of the counts. The odds as a whole aren't proved.
+- **Two steps of the odds.** The odds of two independent sets of parties are combined correctly, and
+  counts of orders are turned into chances correctly. The odds as a whole are only tested.
 - **Nothing carries over.** A schedule has a flight for each `flight` line. Who is aboard, who
   travels together and who boards early follow from that flight's own lines alone, and the promises
   above hold on it.
 - **A schedule's expected values** are the exact means of all its flights' own, weighted by their
-  departures, and the same values have the same mean in any order. Its best rule is picked from them
-  as above. The worst flight and `Could save` are worked out as described.
-- **A schedule's odds** are in exact proportion to the sum of every flight's own, weighted by their
-  departures. They're never given with a flight left out.
-- **What the report is given.** The seat maps, the table of flights and the comparison get the
-  groups and values above, and the last line gets the best of all the rules. For one flight, each
-  table of odds is counted from its own rule's groups. `--flight` reports on a flight of that name.
+  departures, in whatever order they're added up. Its best rule is picked from them as above. The
+  worst flight and `Could save` are worked out as described.
+- **A schedule's odds** weight each flight's odds exactly by its departures, and are never given
+  with a flight left out. Each flight's own odds are still only tested.
+- **The report** is written from the groups and values above, and its last line from the best of all
+  the rules. For one flight, each table of odds is counted from its own rule's groups. `--flight`
+  never picks a flight of another name.
 
 Checked at run time, with a panic if one is false:
 - Any odds that are counted for a flight have the proved mean, and the counts for n linked parties
@@ -222,16 +222,17 @@ Checked at run time, with a panic if one is false:
 
 Only tested:
 - **The odds:** finding the linked parties, counting their orders, and that separate sets are
-  independent. The odds are compared with a model that boards every possible line of 600 small
+  independent. The odds are compared with a model that tries every boarding order of 600 small
   flights, half of which mix layouts, of 900 with batches, and of every seating of two parties in a
   center block. The counting is compared with other methods on larger sets of parties, and the odds
   of full-sized flights with a variance that is worked out separately.
-- **Reading the input:** splitting it into lines, which seats a word such as `10-19AF` names,
-  building the cabin from its `rows` lines and each rule from its `group` and `batch` lines, and
-  which inputs are accepted or refused. In a schedule, also each flight's name, `times` and cabin,
-  and that every flight gets all of the rules in the same order.
-- **Writing the report** as text, with its rounding. For those 1,500 flights, the printed layouts,
-  groups, group sizes, odds and expected values are read back and compared with the model's. So are
-  the tables of 200 small schedules, 50 of them with batches. Their flights are tried in two orders,
-  which checks that each number stands by its own flight and rule.
+- **Reading the input:** that every file and line is used, which seats a word such as `10-19AF`
+  names, building the cabin from its `rows` lines and each rule from its `group` and `batch` lines,
+  and which inputs are accepted or refused. In a schedule, also each flight's name, `times` and
+  cabin, and that every flight gets all of the rules in the same order.
+- **Writing the report:** its text and rounding, which parts the options show, and that each seat
+  map and number is printed by its own rule and flight. For those 1,500 flights, the printed
+  layouts, groups, group sizes, odds and expected values are read back and compared with the
+  model's. So are the tables of 200 small schedules, 50 of them with batches, each with its flights
+  in two orders.
 - The estimate behind `--effort`.
