@@ -38,3 +38,72 @@ give no warning.
    parties are large. In 20 random seatings of a full 180-seat cabin under `group all`, exit code 3
    came 15 times for 4 parties of 15, 5 times for 8 parties of 6, and never for 40 couples. The
    message is clear, so it may be only that line of NOTES.md that needs to change.
+
+## 2027-01-08, a second look: one minor bug, and no wrong number
+
+### What I tried
+- Large sets of linked parties. I counted 844 random flights of up to 40 rows by another method, and
+  168 of them had a set of 12 to 17 parties. Every exact chance, running total and bar matched. So
+  did those of a schedule of 200 of them, with up to 9,999 departures each.
+- 7,000 scattered seatings with their `party` lines in two orders, to see if the odds are left out
+  in just one.
+- Regular seatings in place of random ones: chains of couples, and tour groups of up to 400, such as
+  one in every middle seat. None that was accepted at the default effort took over 10 s.
+- Links, named pipes with a slow writer, `/dev/stdin`, `-` twice, odd file names, a full disk, 5,000
+  files in one run (3 s), the example flight and schedule cut off at every byte, control characters
+  in names, and the ends of `--effort`'s range.
+
+### Bug: the order of the `party` lines can decide whether the odds are given
+Run `standup` on this flight, with no options:
+
+    rows 1-8 ABC|DEF
+    occupied all
+    party 1A 1D 7C
+    party 1B 4A 4F
+    party 1C 5E
+    party 1E 3A 4E 8A
+    party 1F 2F
+    party 2A 4C
+    party 2B 7D 8E 8F
+    party 2C 3D 6D 7E
+    party 2D 5B
+    party 2E 8C
+    party 3B 5C 6B 7B
+    party 3C 3E
+    party 3F 8D
+    party 4D 5D
+    party 5A 5F 6E 7A
+    rule R
+    group all
+
+It prints the odds in 0.4 s and 40 MB, and exits with 0. Now swap the lines `party 2A 4C` and
+`party 2C 3D 6D 7E`.
+
+- **The right answer** is the same report. It's the same flight, and README.md says that lines may
+  come in any order. Odds are to be left out when counting is estimated to need over a minute or
+  2 GB, and the program has just counted these in under a second.
+- **The program** leaves the odds out, and exits with 3. With `--effort 2` it prints the first
+  report, but takes about a minute and 600 MB.
+
+It's rare, and the expected values and the best rule are still right. Reversing the `party` lines
+changed the exit code in 5 of the 7,000 seatings. Three of those were full 180-seat cabins with 24
+or 25 scattered parties, whose odds took 8 to 12 s in the order that was accepted.
+
+### For the owner to decide
+Each of these follows the documents, but could hurt a user. The first four exit with 0 and give no
+warning.
+
+1. **A space for a colon changes a rule.** In examples/rules.txt, `group window 15-28` for
+   `group window:15-28` calls every window and all of rows 15 to 28. On the example flight, Reverse
+   pyramid then expects 37.000 disturbances, not 4.500. Its group sizes, 110 0 14 21, are the hint.
+2. **Rules written for one cabin can mean something else in a longer one.** In a full
+   `rows 1-40 ABC|DEF`, the example's Back to front calls rows 29 to 40 last, with rows 1 to 9. A
+   schedule's report has no group sizes or seat maps to show that.
+3. **Whether batches win can depend on which side has three seats,** since a row is cut from left to
+   right. In 30 full rows, `group all` expects 60 disturbances. Adding `batch 24` makes that 59 in
+   `ABC|DE`, where it's called best, and 62.5 in `AB|CDE`, where it isn't.
+4. **A `#` cuts a name short.** `flight XY #10` is reported as `XY`, and `rule Option #1` as
+   `Option`. `--flight "XY #10"` then finds no such flight.
+5. **A schedule can be slow to say that its odds are left out.** With 1,000 flights of 40 scattered
+   couples and one rule, that took 30 s when the flight to blame was the 424th, and 0.2 s when it
+   was moved to the top.
