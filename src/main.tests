@@ -1119,3 +1119,15 @@ test "a batch never splits a party, even one in two rows or larger than a batch"
     expect output.contains("  4 1 2 4 0 1\n")
   })
 }
+
+test "two aircraft files that are pasted together don't swap cabins" with scenarios {
+  big = "rows 1-30 ABC|DEF\nflight Big\noccupied all\n"
+  small = "rows 1-10 AC|DF\nflight Small\noccupied all\n"
+  with_tool(() => {
+    expect run_command("--summary -", input: "{big}{small}rule Free for all\ngroup all\n")
+      == CommandResult {
+        exit_code: 1,
+        stderr: "standup: -:4: a flight's own rows go below its flight line, and above its occupied, empty, party and early lines (flight Big)\n",
+      }
+  })
+}
