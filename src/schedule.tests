@@ -1,3 +1,5 @@
+import random
+
 // Reads files named a, b and c, whose lines are separated by semicolons.
 fn entries_in(files: [Str]) -> List<Entry> {
   read(List.filled_by(files.size, index => {
@@ -47,6 +49,54 @@ test "a flight has its own rows, or else those at the top of its own file" {
 
   expect mistake_in(["rows 1 A|B; flight X; occupied all; {any_order}", "flight Y; occupied all"])
     == "the cabin has no seats: add a line such as: rows 1-30 ABC|DEF (flight Y)"
+}
+
+// Draws a schedule's file, in which each flight has any of its lines in any order. No two cabins
+// are alike, even in files with different numbers.
+fn any_file(edit rng: random.Rng, number: Int, has_cabin: Bool) -> Text {
+  var lines = List<Text>()
+  if has_cabin { lines.push("rows 1-{number}0 AB|CD") }
+  if rng.chance(0.5) { lines.push("rule {number}; group all") }
+  rng.shuffle(edit lines)
+  for index in 1..=rng.between(1, 3) {
+    name = "{number}{index}"
+    optional: List<Text> = [
+      "empty 1D",
+      "party 1AB",
+      "early 1C",
+      "times 2",
+      "rule {name}; group all",
+    ]
+    var own = optional.filter(_ => rng.chance(0.3))
+    own.push("occupied all")
+    if not has_cabin or rng.chance(0.3) { own.push("rows 1-{name} AB|CD") }
+    rng.shuffle(edit own)
+    lines.push("flight {name}")
+    lines.append(own)
+  }
+
+  lines.join("; ")
+}
+
+test "pasting one schedule's file below another's changes no flight, or is refused" {
+  (upper_has_cabin, lower_has_cabin) = (each(false, true), each(false, true))
+  var rng = random.new(1), compared = 0
+  for _ in 0..300 {
+    upper = any_file(edit rng, 1, upper_has_cabin)
+    lower = any_file(edit rng, 2, lower_has_cabin)
+    apart = entries_in([upper, lower, any_order]) catch _ { continue }
+    compared += 1
+    pasted = entries_in(["{upper}; {lower}", any_order]) catch _ {
+      expect lower_has_cabin
+      continue
+    }
+
+    expect pasted.map(entry => entry.flight.seats.size)
+      == apart.map(entry => entry.flight.seats.size)
+    expect pasted == apart
+  }
+
+  expect compared >= 5
 }
 
 test "every flight has every rule, wherever it stands" {
