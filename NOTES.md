@@ -6,6 +6,11 @@
   batch of any member, as it does with groups, and everyone else keeps the ticket's batch and
   number. That batch can then have more than N passengers, and a later one fewer, or even 0. If N is
   a hard limit at the gate, the cuts would have to move instead.
+- **Should a comment that ends like a `rows` line be refused?** If a file's last line has a comment
+  and no line ending, `cat` puts the next file's first line inside that comment, and not below it.
+  If that line is the cabin, that file's flights get the first file's cabin with no warning, which
+  is the harm that rule 11 is about. It's accepted, since a comment may say anything, and it looks
+  just like a `rows` line that was commented out on purpose.
 
 ## Rules that must always hold
 1. A traveling party is never split between groups, or between batches.
@@ -26,6 +31,8 @@
    batches by its own passengers.
 10. Batches never change the order of a rule's groups: everyone in one group boards before everyone
     in the next.
+11. Pasting one schedule's file below another's never silently changes a flight's cabin: each flight
+    keeps the one that it had, or the input is refused.
 
 ## Other rules
 - Early boarding wins over the zero of windows, middles, aisles. An early boarder in an aisle seat

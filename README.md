@@ -35,7 +35,8 @@ rounded numbers, and `--groups` draws the cabin with each passenger's group.
 ## Input
 
 Give one file or several, or `-` for standard input. `#` starts a comment. Lines may come in any
-order, except that a rule's lines follow it, and in a schedule so do a flight's.
+order, except that a rule's lines follow it, and in a schedule so do a flight's, with its `rows`
+above its passengers.
 
 | Line | Meaning |
 |-|-|
@@ -129,6 +130,10 @@ line above it in its file. `rows` lines above a file's first flight are the cabi
 flights, so each aircraft type can have a file. A flight with `rows` of its own uses only those. Any
 other of these lines that is in no flight is refused. Rules apply to every flight, wherever they
 stand, and a flight that would be refused alone is refused by name.
+
+A flight's own `rows` go above its `occupied`, `empty`, `party` and `early` lines, and are refused
+below one. So a file that starts with a cabin can't be pasted below another's flights. Give the
+files separately, or give each flight its own `rows`.
 
     tmp/standup --summary examples/schedule.txt examples/rules.txt
 

@@ -12,6 +12,10 @@ fn starts_flight(statement: Statement) -> Bool { statement.keyword is :flight }
 
 fn is_about_rules(statement: Statement) -> Bool { statement.keyword is :rule | :group | :batch }
 
+fn is_about_passengers(statement: Statement) -> Bool {
+  statement.keyword is :occupied | :empty | :party | :early
+}
+
 pub fn is_in(files: [List<Statement>]) -> Bool { files.any(file => file.any(starts_flight)) }
 
 // Returns the `rows` lines above a file's first flight, and refuses any line that needs a flight.
@@ -29,6 +33,17 @@ fn shared_cabin(above: [Statement], has_flights: Bool) -> List<Statement> {
   }
 
   above.filter(statement => statement.keyword is :rows)
+}
+
+// If one file is pasted below another, its cabin lands below the passengers of the other's last
+// flight, where it would pass for that flight's own.
+fn refuse_late_rows(name: Str, lines: [Statement]) {
+  start = lines.find_where(is_about_passengers) else return
+  if lines[start..].first_where(statement => statement.keyword is :rows) is some(late) {
+    fail late.mistake(
+      "a flight's own rows go below its flight line, and above its occupied, empty, party and early lines (flight {name})"
+    )
+  }
 }
 
 fn parse_times(words: [Text]) -> Times? {
@@ -59,6 +74,7 @@ fn read_entry(name: Str, lines: [Statement], cabin: [Statement], rules: [Stateme
   claim if succeeds { result.follows(lines) }
 
   times = read_times(lines)
+  refuse_late_rows(name, lines)
   var alone = lines.filter(statement => not is_about_rules(statement))
   alone.retain(statement => statement.keyword is not :times)
   if not lines.any(statement => statement.keyword is :rows) { alone.extend(cabin) }

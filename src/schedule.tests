@@ -39,7 +39,7 @@ test "no party, early boarder or empty seat carries over to another flight" {
 
 test "a flight has its own rows, or else those at the top of its own file" {
   entries = entries_in([
-    "rows 1 A|B; {any_order}; rows 2 A|C; flight W; occupied all; rows 1 D|E|F; flight X; occupied all",
+    "rows 1 A|B; {any_order}; rows 2 A|C; flight W; rows 1 D|E|F; occupied all; flight X; occupied all",
     "rows 7 G|H; flight Y; occupied all",
   ])
 
@@ -49,6 +49,20 @@ test "a flight has its own rows, or else those at the top of its own file" {
 
   expect mistake_in(["rows 1 A|B; flight X; occupied all; {any_order}", "flight Y; occupied all"])
     == "the cabin has no seats: add a line such as: rows 1-30 ABC|DEF (flight Y)"
+}
+
+test "a flight's rows are refused below any line about its passengers" {
+  above = "{each("rows 1 A|B", "times 2")}; {each("occupied", "empty", "party", "early")} 1A"
+  expect mistake_in(["flight X; {above}; {any_order}; rows 2 A|B; rows 3 A|B; occupied all"])
+    == "a:6: a flight's own rows go below its flight line, and above its occupied, empty, party and early lines (flight X)"
+}
+
+test "any other line may stand above a flight's rows, and so may another flight's passengers" {
+  entries = entries_in([
+    "{one_flight}; flight Y; times 2; rows 1 C|D; rule r; batch 9; group all; rows 2 E|F; occupied all",
+  ])
+
+  expect entries[1].flight == alone("rows 1 C|D; rows 2 E|F; occupied all; {any_order}; batch 9")
 }
 
 // Draws a schedule's file, in which each flight has any of its lines in any order. No two cabins
