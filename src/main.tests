@@ -1131,3 +1131,26 @@ test "two aircraft files that are pasted together don't swap cabins" with scenar
       }
   })
 }
+
+test "a stray space on an empty, occupied or group line is refused" with scenarios {
+  (cabin, rule) = ("rows 1-30 ABC|DEF\n", "rule Free for all\ngroup all\n")
+  with_tool(() => {
+    expect run_command("--summary -", input: "{cabin}occupied all\nempty 12 A\n{rule}")
+      == CommandResult {
+        exit_code: 1,
+        stderr: "standup: -:3: \"12 A\" may have a stray space: write 12A, or A 12 for all the seats of both\n",
+      }
+
+    expect run_command("--summary -", input: "{cabin}flight Light\noccupied 3F 12A B 14C\n{rule}")
+      == CommandResult {
+        exit_code: 1,
+        stderr: "standup: -:3: \"12A B\" may have a stray space: write 12AB, or B 12A for all the seats of both (flight Light)\n",
+      }
+
+    windows = "rule Back windows first\ngroup window 15-28\ngroup all\n"
+    expect run_command("--summary -", input: "{cabin}occupied all\n{windows}") == CommandResult {
+      exit_code: 1,
+      stderr: "standup: -:4: \"window 15-28\" may have a stray space: write window:15-28, or 15-28 window for all the seats of both\n",
+    }
+  })
+}
