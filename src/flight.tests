@@ -157,6 +157,59 @@ test "a word without a row is what's refused, even if it takes in an empty seat"
     == "f:4: A needs a row, as in 12A or window:10-19"
 }
 
+// Every form that a word can have. The last of some names no seat in `three_rows`.
+table Form          | words: Str {
+  everything        | "all"
+  rows              | "2 1-2 9"
+  letters           | "A BF K"
+  rows_and_letters  | "2C 1-2DE 9J"
+  position          | "window middle aisle"
+  position_and_area | "window:2 aisle:1-2 middle:3B window:F"
+}
+
+// What joins two words that are likely to be one with a stray space.
+table joint(first: Form, second: Form) -> Str? {
+  :rows or :rows_and_letters | :letters => ""
+  :position                  | :rows    => ":"
+  _                          | _        => none
+}
+
+const three_rows = "rows 1-3 ABC|DEF"
+
+// Returns the seats that these words name on a line with this keyword, which is line 3.
+fn named_on(keyword: Str, words: Str) -> Set<Seat> {
+  rest = if keyword == "occupied" { "" } else { "occupied all" }
+  flight = read("{three_rows}; rule r; {keyword} {words}; group all; {rest}")
+  first_called = flight.rules[0].call_groups(flight.parties)[1]
+  seats = Set.of(first_called.flat_map(party => party.seats))
+  if keyword == "empty" { Set.of(flight.seats).difference(seats) } else { seats }
+}
+
+test "two words of any forms name all the seats of both, or are refused as one with a stray space" {
+  keyword = each("occupied", "empty", "group")
+  (first_form, second_form) = (each(Form.all), each(Form.all))
+  for first in first_form.words.words() {
+    for second in second_form.words.words() {
+      pair = "{first} {second}"
+      if joint(first_form, second_form) is some(mark) {
+        message = "f:3: \"{pair}\" may have a stray space: write {first}{mark}{second}, or {second} {first} for all the seats of both"
+        for words in [copy pair, "3F {pair}", "all {pair} 1A", "{first}\t {second} 1A"] {
+          expect named_on(keyword, words) fails Mistake { message }
+        }
+
+        continue
+      }
+
+      both = (named_on(keyword, first).union(named_on(keyword, second))) catch alone {
+        expect named_on(keyword, pair) fails Mistake { message: alone.message }
+        continue
+      }
+
+      expect named_on(keyword, pair) == both
+    }
+  }
+}
+
 test "a group may name seats that the cabin lacks" {
   expect mistake_in("{gapped_cabin}; occupied all; rule r; group 3 2B 5-6 D; group all")
     == "no mistake"
