@@ -54,6 +54,18 @@ above its passengers.
 SEATS is any number of words such as `12A`, `12ABC`, `12`, `10-19`, `10-19AF`, `AF`, `window`,
 `middle`, `aisle`, `window:10-19` and `all`. A range skips any rows that the cabin lacks.
 
+Two words name all the seats of both, so a stray space could name far more than was meant. On
+`occupied`, `empty` and `group` lines, two pairs of neighboring words are therefore refused, whether
+or not they name any seat:
+
+| First word | Next word | Refused | As one word | For all the seats of both |
+|-|-|-|-|-|
+| begins with a row | letters alone | `12 A`, `12A B` | `12A`, `12AB` | `A 12`, `B 12A` |
+| `window`, `middle` or `aisle` alone | a row or range alone | `window 15-28` | `window:15-28` | `15-28 window` |
+
+Every other pair is accepted, and names all the seats of both words. So `A 12` is every A seat and
+all of row 12, and `window 15E` is every window and 15E.
+
 `party` and `early` lines name particular people. On them, every word but `all` must give a row, and
 a range's first row and its last must each hold a seat that the word names.
 

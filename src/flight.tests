@@ -39,8 +39,8 @@ test "a comment doesn't swallow the parties and early boarders of a file whose l
 
 test "rules keep their names and groups, even a group that no seat is in" {
   flight =
-    read("rows 1 AB|C; occupied all; rule Outside in; group window; group middle; group aisle 9")
-  expect flight.rules == [Rule { ..rule_of("window, middle, aisle 9"), name: "Outside in" }]
+    read("rows 1 AB|C; occupied all; rule Outside in; group window; group middle; group 9 aisle")
+  expect flight.rules == [Rule { ..rule_of("window, middle, 9 aisle"), name: "Outside in" }]
 }
 
 test "mistakes in the cabin" {
@@ -119,6 +119,10 @@ test "a range may span a missing row, and run past the last unless it names peop
   expect mistake_in("rows 1-3 A|; occupied all; party 3-4A") == "f:3: 3-4A names no seat in row 4"
 }
 
+fn stray_space(first: Str, mark: Str, second: Str) -> Text {
+  "\"{first} {second}\" may have a stray space: write {first}{mark}{second}, or {second} {first} for all the seats of both"
+}
+
 test "any word but `all` needs a row on a party or early line, and on no other" {
   start = "rows 1-3 ABC|DEF; occupied all"
   letter_count = each(0..=2)
@@ -139,6 +143,10 @@ test "any word but `all` needs a row on a party or early line, and on no other" 
         ) {
           expected: Text = if rows.is_empty() and keyword is :party | :early {
             "f:5: {word} needs a row, as in 12A or window:10-19"
+          } else if words is "1 A" | "1 AF" {
+            "f:5: {stray_space("1", "", word)}"
+          } else if words is "window 1" | "middle 1" | "aisle 1" {
+            "f:5: {stray_space(word, ":", "1")}"
           } else {
             "no mistake"
           }
@@ -192,7 +200,7 @@ test "two words of any forms name all the seats of both, or are refused as one w
     for second in second_form.words.words() {
       pair = "{first} {second}"
       if joint(first_form, second_form) is some(mark) {
-        message = "f:3: \"{pair}\" may have a stray space: write {first}{mark}{second}, or {second} {first} for all the seats of both"
+        message = "f:3: {stray_space(first, mark, second)}"
         for words in [copy pair, "3F {pair}", "all {pair} 1A", "{first}\t {second} 1A"] {
           expect named_on(keyword, words) fails Mistake { message }
         }
@@ -211,7 +219,7 @@ test "two words of any forms name all the seats of both, or are refused as one w
 }
 
 test "a group may name seats that the cabin lacks" {
-  expect mistake_in("{gapped_cabin}; occupied all; rule r; group 3 2B 5-6 D; group all")
+  expect mistake_in("{gapped_cabin}; occupied all; rule r; group D 3 2B 5-6; group all")
     == "no mistake"
 }
 

@@ -144,7 +144,7 @@ test "--groups draws an aisle at the end of a row" with scenarios {
     party 12-14A
     early 12-14C
     rule Back first
-    group 14-99 K
+    group K 14-99
     group all
     """
 
@@ -1152,5 +1152,58 @@ test "a stray space on an empty, occupied or group line is refused" with scenari
       exit_code: 1,
       stderr: "standup: -:4: \"window 15-28\" may have a stray space: write window:15-28, or 15-28 window for all the seats of both\n",
     }
+
+    expect run_command("flight -", input: "rule Back first\ngroup 14-99 K\ngroup all\n")
+      == CommandResult {
+        exit_code: 1,
+        stderr: "standup: -:2: \"14-99 K\" may have a stray space: write 14-99K, or K 14-99 for all the seats of both\n",
+      }
+  })
+}
+
+test "two words the other way round name all the seats of both" with scenarios {
+  input = """
+    rows 12 ABC|
+    occupied 1-99ABC 15-16
+    empty B 16
+    party 12-14A
+    early 12-14C
+    rows 14-16 ABC|DEF
+    rule Back first
+    group K 14-99
+    group all
+    rule Both meant
+    group window 15E
+    group 15 aisle
+    """
+
+  expected = """
+    9 passengers in 21 seats: 1 party, 7 traveling alone, 2 boarding early
+
+    Rule: Back first
+    Group of each seat (0 boards early, - is empty):
+     12  A:1 B:- C:0 |
+     14  A:1 B:- C:0 | D:- E:- F:-
+     15  A:1 B:- C:1 | D:1 E:1 F:1
+     16  A:- B:- C:- | D:- E:- F:-
+
+    Rule: Both meant
+    Group of each seat (0 boards early, - is empty):
+     12  A:1 B:- C:0 |
+     14  A:1 B:- C:0 | D:- E:- F:-
+     15  A:1 B:- C:2 | D:2 E:1 F:1
+     16  A:- B:- C:- | D:- E:- F:-
+
+    Rule        Expected disturbances  Expected blockages  Group sizes
+    Back first                      4                17/3  7 0
+    Both meant                    5/2                23/4  5 2
+
+    Best rule: Both meant
+
+    """
+
+  with_tool(() => {
+    expect run_command("--summary --groups --exact -", input: input)
+      == CommandResult { stdout: expected }
   })
 }

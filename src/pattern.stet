@@ -32,6 +32,22 @@ pub fn Pattern.missing_end(self, seats: [Seat]) -> Row? {
   )
 }
 
+// If this word and the next look like one word with a stray space, as `12 A` and `window 15-28` do,
+// returns what belongs between them in place of the space.
+pub fn Pattern.joint_with(self, next: Pattern) -> Text? {
+  match (self, next) {
+    (
+      Pattern { position: none, rows: some(_), .. },
+      Pattern { position: none, rows: none, letters: [_, ..] },
+    ) => ""
+    (
+      Pattern { position: some(_), rows: none, letters: [] },
+      Pattern { position: none, rows: some(_), letters: [] },
+    ) => ":"
+    else => none
+  }
+}
+
 fn parse_row(text: Str) -> Row? { Row.of(try text.parse_digits(10)) }
 
 // Reads "12" or "10-19".

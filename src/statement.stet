@@ -23,6 +23,17 @@ pub spec fn Statement.names(self, seat: Seat) -> Bool {
   any word in @words { pattern.parse(word) is some(parsed) and parsed.matches(seat) }
 }
 
+// `patterns` has one for each word.
+fn Statement.refuse_stray_spaces(self, patterns: [Pattern]) {
+  for at in 1..patterns.size {
+    joint = patterns[at - 1].joint_with(patterns[at]) else continue
+    (first, second) = (@words[at - 1], @words[at])
+    fail @mistake(
+      "\"{first} {second}\" may have a stray space: write {first}{joint}{second}, or {second} {first} for all the seats of both"
+    )
+  }
+}
+
 // Reads the statement's words as seat patterns.
 pub fn Statement.patterns(self) -> List<Pattern> {
   claim if succeeds {
@@ -30,11 +41,15 @@ pub fn Statement.patterns(self) -> List<Pattern> {
   }
 
   if @words.is_empty() { fail @mistake("{@keyword.name} needs some seats") }
-  @words.map(word => {
+  patterns = @words.map(word => {
     pattern.parse(word) else fail @mistake(
       "can't read {word}: expected seats such as 12A, 10-19, 10-19ABC, window:10-19 or all"
     )
   })
+
+  // On a `party` or `early` line, a stray space is refused as a word that needs a row.
+  if @keyword is :occupied | :empty | :group { @refuse_stray_spaces(patterns) }
+  patterns
 }
 
 pub fn parse_file(file: Str, text: Str) -> List<Statement> {
