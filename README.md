@@ -34,9 +34,11 @@ rounded numbers, and `--groups` draws the cabin with each passenger's group.
 
 ## Input
 
-Give one file or several, or `-` for standard input. `#` starts a comment. Lines may come in any
-order, except that a rule's lines follow it, and in a schedule so do a flight's, with its `rows`
-above its passengers.
+Give one file or several, or `-` for standard input. Lines may come in any order, except that a
+rule's lines follow it, and in a schedule so do a flight's, with its `rows` above its passengers.
+
+`#` starts a comment, except in a flight's or a rule's name when a digit comes straight after it. So
+`flight XY #10 # our #1 route` is named `XY #10`.
 
 | Line | Meaning |
 |-|-|

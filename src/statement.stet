@@ -52,6 +52,17 @@ pub fn Statement.patterns(self) -> List<Pattern> {
   patterns
 }
 
+// A # starts a comment, unless it's in a flight's or a rule's name and a digit follows it.
+fn without_comment(line: Str) -> Str {
+  has_name =
+    line.words().first() is some(first) and Keyword.from_name(first) is some(:flight | :rule)
+  for at, byte in line.bytes {
+    if byte == '#' and not (has_name and line.get(at + 1) is some('0'..='9')) { return line[..at] }
+  }
+
+  line
+}
+
 pub fn parse_file(file: Str, text: Str) -> List<Statement> {
   var statements = List<Statement>()
 
@@ -59,8 +70,7 @@ pub fn parse_file(file: Str, text: Str) -> List<Statement> {
   plain = text.replace("\r\n", "\n").replace("\r", "\n")
   for index, line_text in plain.lines() {
     line = index + 1
-    (code, _) = line_text.cut('#')
-    words: List<Text> = code.words().map(word => copy word)
+    words: List<Text> = without_comment(line_text).words().map(word => copy word)
     first = words.first() else continue
     keyword = Keyword.from_name(first) else {
       known = Keyword.all.map(keyword => keyword.name).join(", ")
