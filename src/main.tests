@@ -1262,3 +1262,101 @@ test "a flight or a rule can have a number such as #10 in its name" with scenari
       == CommandResult { stdout: one_flight }
   })
 }
+
+test "a flight keeps its odds when two party lines are swapped" with scenarios {
+  input = """
+    rows 1-8 ABC|DEF
+    occupied all
+    party 1A 1D 7C
+    party 1B 4A 4F
+    party 1C 5E
+    party 1E 3A 4E 8A
+    party 1F 2F
+    party 2C 3D 6D 7E
+    party 2B 7D 8E 8F
+    party 2A 4C
+    party 2D 5B
+    party 2E 8C
+    party 3B 5C 6B 7B
+    party 3C 3E
+    party 3F 8D
+    party 4D 5D
+    party 5A 5F 6E 7A
+    rule R
+    group all
+    """
+
+  expected = """
+    48 passengers in 48 seats: 15 parties, 6 traveling alone, 0 boarding early
+
+    Rule: R
+    Disturbances     Chance  This or fewer
+               2  4.06e-10%      4.06e-10%
+               3   4.33e-8%       4.37e-8%
+               4   1.58e-6%       1.62e-6%
+               5   2.57e-5%       2.73e-5%
+               6   2.37e-4%       2.64e-4%
+               7     0.001%         0.002%
+               8     0.006%         0.008%
+               9     0.021%         0.029%
+              10     0.061%         0.090%
+              11     0.150%         0.240%  #
+              12     0.323%         0.563%  #
+              13     0.624%         1.187%  ##
+              14     1.097%         2.283%  ####
+              15     1.773%         4.056%  ######
+              16     2.660%         6.716%  #########
+              17     3.729%        10.445%  #############
+              18     4.915%        15.361%  #################
+              19     6.121%        21.482%  #####################
+              20     7.230%        28.712%  ########################
+              21     8.126%        36.838%  ###########################
+              22     8.707%        45.545%  #############################
+              23     8.909%        54.455%  ##############################
+              24     8.707%        63.162%  #############################
+              25     8.126%        71.288%  ###########################
+              26     7.230%        78.518%  ########################
+              27     6.121%        84.639%  #####################
+              28     4.915%        89.555%  #################
+              29     3.729%        93.284%  #############
+              30     2.660%        95.944%  #########
+              31     1.773%        97.717%  ######
+              32     1.097%        98.813%  ####
+              33     0.624%        99.437%  ##
+              34     0.323%        99.760%  #
+              35     0.150%        99.910%  #
+              36     0.061%        99.971%
+              37     0.021%        99.992%
+              38     0.006%        99.998%
+              39     0.001%       >99.999%
+              40   2.37e-4%       >99.999%
+              41   2.57e-5%       >99.999%
+              42   1.58e-6%       >99.999%
+              43   4.33e-8%       >99.999%
+              44  4.06e-10%       100.000%
+
+    Rule  Expected disturbances  Expected blockages  Group sizes
+    R                    23.000              17.000  48
+
+    Best rule: R
+
+    """
+
+  var swapped = input.lines()
+  swapped.swap(7, 9)
+  with_tool(() => {
+    expect run_command("-", input: swapped.join("\n")) == CommandResult { stdout: expected }
+    expect run_command("-", input: input) == CommandResult { stdout: expected }
+  })
+}
+
+test "of two tangles, the report describes the same one whichever is listed first" with scenarios {
+  left = tangled_flight().lines()[2..].join("\n")
+  right = left.replace("A", "E").replace("B", "D")
+  start = "rows 1-78 AB|CDE\noccupied ABDE 78C\nrule r\ngroup all"
+  with_tool(() => {
+    ran = run_command("-", input: "{start}\n{left}\n{right}")
+    expect ran.exit_code == 3
+    expect run_command("-", input: "{start}\n{right}\n{left}") == ran
+  })
+}
