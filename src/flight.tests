@@ -1,4 +1,6 @@
+import random
 import ./fixtures { rule_of }
+import ./model
 
 // Reads lines that are separated by semicolons.
 fn read(lines: Str) -> Flight {
@@ -27,6 +29,26 @@ test "passengers travel alone unless a party names them" {
 test "empty seats are taken out wherever the line stands" {
   expect parties_in("empty B; occupied 1 2AB; rows 2 AB|C; rows 1 AB|C") == "1A 1C 2A"
   expect parties_in("rows 1 A|B; occupied all; empty all") == ""
+}
+
+// Shuffles all the lines that are above the first rule, and the seats on each `party` line.
+fn shuffled(edit rng: random.Rng, text: Str) -> Text {
+  var lines = text.lines().map(line => line.words().list())
+  rules_start = lines.find_where(words => words[0] == "rule") else panic("no rule")
+  rng.shuffle(edit lines[..rules_start])
+  for edit words in lines {
+    if words[0] == "party" { rng.shuffle(edit words[1..]) }
+  }
+
+  lines.map(words => words.join(" ")).join("\n")
+}
+
+// The report and the exit code follow from the Flight and the options alone.
+test "a flight is the same, down to the order of its parties, however its lines are ordered" {
+  var rng = random.new(1)
+  for sample in model.samples() {
+    expect read(shuffled(edit rng, sample.text())) == read(sample.text())
+  }
 }
 
 test "a party boards early if any member needs to" {
