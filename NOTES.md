@@ -33,6 +33,8 @@
     in the next.
 11. Pasting one schedule's file below another's never silently changes a flight's cabin: each flight
     keeps the one that it had, or the input is refused.
+12. The order of a flight's `party` lines, and of the seats on them, never changes the report or the
+    exit code.
 
 ## Other rules
 - Early boarding wins over the zero of windows, middles, aisles. An early boarder in an aisle seat

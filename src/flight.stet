@@ -245,6 +245,14 @@ fn read_early(statements: [Statement], seats: [Seat], occupied: Set<Seat>) -> Se
   early
 }
 
+// Sorts parties by their first seats, from the front left, with a row's lone passengers last. No
+// two may tie: the plan for counting the odds depends on this order, and mustn't depend on the
+// input's.
+fn seating_key(party: Party) -> (Int, Bool, Int, Int) {
+  first = party.seats[0]
+  (first.row, party.seats.size == 1, first.block.number, first.place)
+}
+
 fn read_parties(statements: [Statement], seats: [Seat]) -> List<Party> {
   proved require cabin.has_no_repeats(seats)
   claim if succeeds { hold_everyone_once(result, statements, seats) }
@@ -266,7 +274,7 @@ fn read_parties(statements: [Statement], seats: [Seat]) -> List<Party> {
 
   prove follow_party_lines(parties, statements, seats)
   prove follow_early_lines(parties, statements, seats)
-  parties.sorted_by(party => party.seats[0].row)
+  parties.sorted_by(seating_key)
 }
 
 fn parse_batch_size(words: [Text]) -> BatchSize? {
