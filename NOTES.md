@@ -48,8 +48,8 @@
 - A batch that is left empty, because its passengers board earlier with their parties, keeps its
   number and shows as 0 in `Group sizes`.
 - The best rule has the fewest expected disturbances. Blockages only break ties.
-- The odds may be left out, with exit code 3, and are never estimated. That starts at about 25
-  parties seated apart in 180 seats.
+- The odds may be left out, with exit code 3, and are never estimated. No number of parties marks
+  where that starts: a few large ones seated apart can be enough. README.md has measured figures.
 - A `group` word may name no seat, so that one file of rules suits many cabins.
 - A line of input may end in LF, CR LF or CR.
 - A seat that is on both the aisle and the wall is a window.

@@ -189,10 +189,26 @@ strangers in several rows, or on both sides of an aisle, makes those depend on e
 are counted together. A full 850-seat flight with its families seated together takes well under a
 second.
 
-If many parties are scattered over the cabin, exact counting can outgrow any machine. When one set
-of linked parties is estimated to need over a minute or 2 GB, that rule's odds are left out, with a
+If parties are scattered over the cabin, exact counting can outgrow any machine. When one set of
+linked parties is estimated to need over a minute or 2 GB, that rule's odds are left out, with a
 message. `--effort N` allows N times as much. The expected values and the best rule don't need
 those counts, and are always exact.
+
+That takes many small parties, but only a few large ones. These figures are for a full
+`rows 1-30 ABC|DEF` under `group all`, with no options. Each is from 100 seatings, in which every
+member of a party got a random seat, and everyone else traveled alone.
+
+| Party size | Odds left out in none of 100 | In some | In all, or nearly all |
+|-:|-|-|-|
+| 2 | 40 parties | 50 parties (25 times) | 60 parties (99 times) |
+| 3 | 18 parties | 20 parties (12 times) | 30 parties (100 times) |
+| 4 | 10 parties | 15 parties (53 times) | 18 parties (98 times) |
+| 6 | 6 parties | 8 parties (26 times) | 12 parties (100 times) |
+| 10 | 3 parties | 5 parties (35 times) | 7 parties (100 times) |
+| 15 | 3 parties | 4 parties (61 times) | 5 parties (100 times) |
+
+Whether a flight gets its odds depends on just who sits where, so none of these is a sure limit. It
+never depends on the order of the `party` lines, or of the seats on them.
 
 `--effort` doesn't limit the time to combine the counts, which only shows in a cabin far larger than
 any aircraft's: seconds for 6,000 seats, and minutes for 24,000. `--summary` skips that work.

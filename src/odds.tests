@@ -100,3 +100,32 @@ test "the odds of a full-sized flight have the variance that its pairs of partie
   expect Fraction(squares, odds.total())
     == variance(groups).add(Fraction(sum.pow(2), odds.total().pow(2)))
 }
+
+// Makes a full flight of 180, in which the members of these parties are seated at random.
+fn scattered_flight(edit rng: random.Rng, party_count: Size, party_size: Size) -> Text {
+  var seats = List.filled_by(180, at => "{at / 6 + 1}{Char("ABCDEF"[at % 6])}")
+  rng.shuffle(edit seats)
+  parties = seats.chunks(party_size).map(members => "party {members.join(" ")}\n")[..party_count]
+  "rows 1-30 ABC|DEF\noccupied all\n{parties.join("")}rule r\ngroup all"
+}
+
+// Returns how many of 100 such flights get no odds. Planning decides that, so nothing is counted.
+fn left_out(party_count: Size, party_size: Size) -> Int {
+  var rng = random.new(1), count = 0
+  for _ in 0..100 {
+    groups = groups_in(scattered_flight(edit rng, party_count, party_size))
+    _ = plan_clusters(groups, 1) catch _ { count += 1 }
+  }
+
+  count
+}
+
+// If a change to the planner or its estimates moves these figures, change README.md too.
+test "the odds are left out as often as README.md says" {
+  expect [40, 50, 60].map(count => left_out(count, party_size: 2)) == [0, 25, 99]
+  expect [18, 20, 30].map(count => left_out(count, party_size: 3)) == [0, 12, 100]
+  expect [10, 15, 18].map(count => left_out(count, party_size: 4)) == [0, 53, 98]
+  expect [6, 8, 12].map(count => left_out(count, party_size: 6)) == [0, 26, 100]
+  expect [3, 5, 7].map(count => left_out(count, party_size: 10)) == [0, 35, 100]
+  expect [3, 4, 5].map(count => left_out(count, party_size: 15)) == [0, 61, 100]
+}
