@@ -1,11 +1,6 @@
 # Notes
 
 ## Open questions about the spec
-- **What should happen to a party that a batch's cut runs through?** The ticket cuts after every N
-  passengers, which would split it, and rule 1 outranks that. So the whole party takes the earliest
-  batch of any member, as it does with groups, and everyone else keeps the ticket's batch and
-  number. That batch can then have more than N passengers, and a later one fewer, or even 0. If N is
-  a hard limit at the gate, the cuts would have to move instead.
 - **Should a comment that ends like a `rows` line be refused?** If a file's last line has a comment
   and no line ending, `cat` puts the next file's first line inside that comment, and not below it.
   If that line is the cabin, that file's flights get the first file's cabin with no warning, which
@@ -35,6 +30,8 @@
     keeps the one that it had, or the input is refused.
 12. The order of a flight's `party` lines, and of the seats on them, never changes the report or the
     exit code.
+13. A party that a batch's cut runs through takes the earliest batch of any member, and nobody else
+    moves. So N is no hard limit: that batch can have more than N passengers, and a later one fewer.
 
 ## Other rules
 - Early boarding wins over the zero of windows, middles, aisles. An early boarder in an aisle seat
