@@ -264,10 +264,13 @@ Only tested:
 - **Reading the input:** that every file and line is used, which seats a word such as `10-19AF`
   names, building the cabin from its `rows` lines and each rule from its `group` and `batch` lines,
   and which inputs are accepted or refused. In a schedule, also each flight's name, `times` and
-  cabin, and that every flight gets all of the rules in the same order.
+  cabin, that pasting one file below another changes no cabin or is refused, and that every flight
+  gets all of the rules in the same order.
+- **The order of the lines:** those 600 flights are read just the same with the lines about their
+  cabins and passengers shuffled, and the seats on their `party` lines too.
 - **Writing the report:** its text and rounding, which parts the options show, and that each seat
   map and number is printed by its own rule and flight. For those 1,500 flights, the printed
   layouts, groups, group sizes, odds and expected values are read back and compared with the
   model's. So are the tables of 200 small schedules, 50 of them with batches, each with its flights
   in two orders.
-- The estimate behind `--effort`.
+- The estimate behind `--effort`, and the figures for how often the odds are left out.
