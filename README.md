@@ -22,7 +22,8 @@ prints
 Without `--summary`, each rule also gets a table of its odds. `--exact` prints fractions in place of
 rounded numbers, and `--groups` draws the cabin with each passenger's group.
 
-- A **disturbance** is one seated passenger getting up for one arriving party.
+- A **disturbance** is one seated passenger getting up for one arriving party. Someone who lets a
+  couple in counts once, and someone who gets up for two strangers in turn counts twice.
 - A **blockage** is a party standing at its row while the next party in line needs to reach or pass
   that row by the same aisle. There is one door, at the front.
 - A party boards as a unit, in the earliest group of any member, and doesn't get in its own way. If
@@ -108,7 +109,7 @@ later groups are numbered on from there. In a schedule, each flight is cut by it
 
 **A party is never split.** If its members fall in several batches, all of them board in the
 earliest, and nobody else moves. So a batch can have more than N passengers, and a later one fewer,
-or even 0.
+or even none. A batch that is left empty keeps its number, and shows as 0 in `Group sizes`.
 
 ## A schedule
 
@@ -148,6 +149,10 @@ stand, and a flight that would be refused alone is refused by name.
 A flight's own `rows` go above its `occupied`, `empty`, `party` and `early` lines, and are refused
 below one. So a file that starts with a cabin can't be pasted below another's flights. Give the
 files separately, or give each flight its own `rows`.
+
+A file counts as pasted below another only if it starts on a line of its own. If the upper file ends
+in a comment with no line ending, `cat` makes the lower file's first line part of that comment. If
+that line was its cabin, its flights can get the upper file's cabin, with no warning.
 
     tmp/standup --summary examples/schedule.txt examples/rules.txt
 
