@@ -23,12 +23,9 @@ test "the last of one group can block the first of the next, past a group that i
 
 test "the averages are those of trying every line" {
   for sample in model.samples() + model.center_blocks() {
-    outcome = sample.try_every_line()
-    var total = 0
-    for count, lines in outcome.lines_by_disturbances { total += count * lines }
-
+    tried = sample.try_every_line()
     groups = groups_in(sample.text())
-    expect disturbances(groups) == Fraction.of(total, outcome.lines)
-    expect blockages(groups) == Fraction.of(outcome.blockages, outcome.lines)
+    expect disturbances(groups) == Fraction.of(tried.disturbances(), tried.lines)
+    expect blockages(groups) == Fraction.of(tried.blockages, tried.lines)
   }
 }

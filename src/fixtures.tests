@@ -1,11 +1,11 @@
-// Short ways for tests to write seats, parties and rules.
+// Short ways for tests to write seats, parties, rules and flights.
 
 import ./cabin { Seat }
-import ./flight
+import ./flight { Flight }
 import ./party { Party }
 import ./pattern
 import ./rule { Rule }
-import ./statement
+import ./statement { Statement }
 
 // Returns the seat with a name such as "12A".
 pub fn seat(name: Str, layout: Str = "ABC|DEF") -> Seat {
@@ -29,8 +29,15 @@ pub fn rule_of(groups: Str) -> Rule {
   }
 }
 
+// Reads a file's lines, which may also be separated by semicolons.
+pub fn statements_in(lines: Str, file: Str = "f") -> List<Statement> {
+  statement.parse_file(file, lines.replace(";", "\n"))
+}
+
+pub fn flight_in(lines: Str) -> Flight { flight.assemble(statements_in(lines)) }
+
 // Reads a flight, and returns the groups of its first rule.
-pub fn groups_in(text: Str) -> List<List<Party>> {
-  read = flight.assemble(statement.parse_file("flight", text))
+pub fn groups_in(lines: Str) -> List<List<Party>> {
+  read = flight_in(lines)
   read.rules[0].call_groups(read.parties)
 }

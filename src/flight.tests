@@ -1,20 +1,15 @@
 import random
-import ./fixtures { rule_of }
+import ./fixtures { flight_in, rule_of }
 import ./model
 
-// Reads lines that are separated by semicolons.
-fn read(lines: Str) -> Flight {
-  assemble(statement.parse_file("f", lines.replace(";", "\n")))
-}
-
 fn mistake_in(lines: Str) -> Text {
-  _ = read(lines) catch e { return e.message }
+  _ = flight_in(lines) catch e { return e.message }
   "no mistake"
 }
 
 // Lists the parties, with a star on those that board early.
 fn parties_in(lines: Str) -> Text {
-  read("{lines}; rule r; group all").parties
+  flight_in("{lines}; rule r; group all").parties
     .map(party => {
       party.seats.map(seat => seat.name()).join("+")
         + if party.needs_early_boarding { "*" } else { "" }
@@ -47,7 +42,7 @@ fn shuffled(edit rng: random.Rng, text: Str) -> Text {
 test "a flight is the same, down to the order of its parties, however its lines are ordered" {
   var rng = random.new(1)
   for sample in model.samples() {
-    expect read(shuffled(edit rng, sample.text())) == read(sample.text())
+    expect flight_in(shuffled(edit rng, sample.text())) == flight_in(sample.text())
   }
 }
 
@@ -60,8 +55,9 @@ test "a comment doesn't swallow the parties and early boarders of a file whose l
 }
 
 test "rules keep their names and groups, even a group that no seat is in" {
-  flight =
-    read("rows 1 AB|C; occupied all; rule Outside in; group window; group middle; group 9 aisle")
+  flight = flight_in(
+    "rows 1 AB|C; occupied all; rule Outside in; group window; group middle; group 9 aisle"
+  )
   expect flight.rules == [Rule { ..rule_of("window, middle, 9 aisle"), name: "Outside in" }]
 }
 
@@ -209,7 +205,7 @@ const three_rows = "rows 1-3 ABC|DEF"
 // Returns the seats that these words name on a line with this keyword, which is line 3.
 fn named_on(keyword: Str, words: Str) -> Set<Seat> {
   rest = if keyword == "occupied" { "" } else { "occupied all" }
-  flight = read("{three_rows}; rule r; {keyword} {words}; group all; {rest}")
+  flight = flight_in("{three_rows}; rule r; {keyword} {words}; group all; {rest}")
   first_called = flight.rules[0].call_groups(flight.parties)[1]
   seats = Set.of(first_called.flat_map(party => party.seats))
   if keyword == "empty" { Set.of(flight.seats).difference(seats) } else { seats }
@@ -273,7 +269,8 @@ test "a group doesn't join a rule in another file" {
 test "a batch line belongs to the last rule above it, wherever it stands among the groups" {
   lines =
     each("batch 25; group A; group B", "group A; batch 25; group B", "group A; group B; batch 25")
-  flight = read("rows 1 A|B; occupied all; rule p; group all; rule q; {lines}; rule r; group all")
+  flight =
+    flight_in("rows 1 A|B; occupied all; rule p; group all; rule q; {lines}; rule r; group all")
   expect flight.rules == [
     Rule { ..rule_of("all"), name: "p" },
     Rule { ..rule_of("A, B"), name: "q", batch_size: 25 },
@@ -290,7 +287,8 @@ test "a rule has at most one batch line, with one number from 1 to 999" {
 
   expect mistake_in("{start}; batch 4; group A; batch {each(4, 5)}")
     == "f:7: this rule already has a batch line"
-  expect read("{start}; batch 1; rule q; batch 999; group all").rules.map(rule => rule.batch_size)
+  expect flight_in("{start}; batch 1; rule q; batch 999; group all").rules
+      .map(rule => rule.batch_size)
     == [1, 999]
 }
 
@@ -318,7 +316,7 @@ test "in any flight that is accepted, each passenger is in one party, with all o
   declared = parties.map(((first, second)) => names([first, second]))
   early_name = names([early])[0]
   lines = declared.map(members => "party {members.join(" ")}").join(";")
-  flight = read(
+  flight = flight_in(
     "rows 1-2 ABC|DEF; occupied all; rule r; group all; early {early_name}; {lines}"
   ) catch e {
     expect e.message.ends_with("is already in another party")

@@ -1,5 +1,5 @@
 // These tests run the real main on a simulated machine.
-import server/scenarios { CommandResult, run_command }
+import server/scenarios { CommandResult, run_command, write_file }
 import ./model
 
 const passengers = """
@@ -18,8 +18,8 @@ const rules = """
     group aisle
   """
 
-fn with_tool(scene: fn()) {
-  files: [(Str, [u8])] = [("flight", passengers), ("rules", rules), ("binary", [255])]
+// Runs the scene on a machine that has the program and these files.
+pub fn with_tool(files: [(Str, [u8])] = [("flight", passengers), ("rules", rules)], scene: fn()) {
   scenarios.run(main, autostart: false, files: files, scene)
 }
 
@@ -196,6 +196,7 @@ test "each kind of failure has its message and exit code" with scenarios {
   with_tool(() => {
     expect run_command("flight rules -", input: "\nparty 2B 2C")
       == CommandResult { exit_code: 1, stderr: "standup: -:2: 2B is already in another party\n" }
+    write_file("binary", [255])
     expect run_command("binary")
       == CommandResult { exit_code: 1, stderr: "standup: binary: this isn't UTF-8 text\n" }
     expect run_command("absent")
@@ -352,12 +353,15 @@ fn tangled_flight() -> Text {
   "rows 1-{row} AB|\noccupied all\n{parties.join("\n")}\n"
 }
 
+// On that flight, Random gets no odds. In turn calls the parties one by one, so it does.
+fn random_and_in_turn() -> Text {
+  groups = List.filled_by(78, row => "group {row + 1}A\n").join("")
+  "rule Random\ngroup all\nrule In turn\n{groups}group all"
+}
+
 test "odds that are too hard to count are left out, and the rest is still reported" with scenarios {
   with_tool(() => {
-    input = tangled_flight()
-      + "rule Random\ngroup all\nrule In turn\n"
-      + List.filled_by(78, row => "group {row + 1}A\n").join("")
-      + "group all"
+    input = tangled_flight() + random_and_in_turn()
     ran = run_command("-", input: input)
     expect ran.exit_code == 3
     expect ran.stderr == "standup: the odds weren't counted for Random\n"
@@ -372,6 +376,23 @@ test "odds that are too hard to count are left out, and the rest is still report
 fn ratio(part: Int, whole: Int) -> Text {
   common = part.gcd(whole)
   if common == whole { "{part / common}" } else { "{part / common}/{whole / common}" }
+}
+
+// Lists the rows of a table of odds, without padding or bars.
+fn expected_odds(tried: model.Outcome) -> List<Text> {
+  var rows = List<Text>(), so_far = 0
+  for count, lines in tried.lines_by_disturbances {
+    so_far += lines
+    if lines > 0 {
+      rows.push("{count} {ratio(lines, tried.lines)} {ratio(so_far, tried.lines)}")
+    }
+  }
+
+  rows
+}
+
+fn expected_averages(tried: model.Outcome) -> Text {
+  "{ratio(tried.disturbances(), tried.lines)} {ratio(tried.blockages, tried.lines)}"
 }
 
 // Reads each passenger's group out of the rows of a printed seat map.
@@ -406,18 +427,8 @@ test "the printed groups, odds and averages are those of trying every line" with
       expect seat_map[2..].map(printed_layout) == sample.cabin()
 
       tried = sample.try_every_line()
-      var rows = List<Text>(), so_far = 0, total = 0
-      for count, lines in tried.lines_by_disturbances {
-        so_far += lines
-        total += count * lines
-        if lines > 0 {
-          rows.push("{count} {ratio(lines, tried.lines)} {ratio(so_far, tried.lines)}")
-        }
-      }
-
-      expect odds_table[1..].map(row => row.words().list()[..3].join(" ")) == rows
-      expect comparison[1].words().list()[1..3].join(" ")
-        == "{ratio(total, tried.lines)} {ratio(tried.blockages, tried.lines)}"
+      expect odds_table[1..].map(row => row.words().list()[..3].join(" ")) == expected_odds(tried)
+      expect comparison[1].words().list()[1..3].join(" ") == expected_averages(tried)
       expect comparison[1].words().list()[3..].join(" ")
         == sample.group_sizes().map(size => "{size}").join(" ")
     }
@@ -471,14 +482,11 @@ const wide_flights = """
 
 const fleet = "rules.txt narrow.txt wide.txt"
 
-fn with_fleet(scene: fn()) {
-  files: [(Str, [u8])] = [
-    ("rules.txt", fleet_rules),
-    ("narrow.txt", narrow_flights),
-    ("wide.txt", wide_flights),
-  ]
-  scenarios.run(main, autostart: false, files: files, scene)
-}
+const fleet_files: [(Str, [u8])] = [
+  ("rules.txt", fleet_rules),
+  ("narrow.txt", narrow_flights),
+  ("wide.txt", wide_flights),
+]
 
 test "--flight prints the report of that flight alone" with scenarios {
   expected = """
@@ -514,7 +522,7 @@ test "--flight prints the report of that flight alone" with scenarios {
 
     """
 
-  with_fleet(() => {
+  with_tool(fleet_files, () => {
     expect run_command("--flight 'XY 12' --groups --summary {fleet}")
       == CommandResult { stdout: expected }
   })
@@ -540,7 +548,7 @@ test "--flight checks the other flights too" with scenarios {
 }
 
 test "--flight needs a name that some flight has" with scenarios {
-  with_fleet(() => {
+  with_tool(fleet_files, () => {
     expected = CommandResult { exit_code: 2, stderr: "standup: no flight is named XY\n" }
     expect run_command("--flight XY {fleet}") == expected
     expect run_command("--flight XY rules.txt -", input: passengers) == expected
@@ -585,7 +593,7 @@ test "a schedule's flights are listed, and its rules are compared per departure"
 
     """
 
-  with_fleet(() => {
+  with_tool(fleet_files, () => {
     expect run_command("--summary {fleet}") == CommandResult { stdout: expected }
   })
 }
@@ -633,7 +641,7 @@ test "of rules or flights that tie in a schedule, the first is used" with scenar
 }
 
 test "--groups on a schedule needs --flight" with scenarios {
-  with_fleet(() => {
+  with_tool(fleet_files, () => {
     expect run_command("--groups {fleet}") == CommandResult {
       exit_code: 2,
       stderr: "standup: on a schedule, --groups needs --flight NAME\n",
@@ -785,9 +793,7 @@ test "the first tangled flight is named, and other rules and flights keep their 
     with scenarios {
   input = "flight Calm\nrows 1 AB|\noccupied all\n"
     + "flight First\u{1B}\n{tangled_flight()}flight Second\n{tangled_flight()}"
-    + "rule Random\ngroup all\nrule In turn\n"
-    + List.filled_by(78, row => "group {row + 1}A\n").join("")
-    + "group all"
+    + random_and_in_turn()
 
   with_tool(() => {
     ran = run_command("-", input: input)
@@ -824,20 +830,14 @@ fn expected_rows(timetable: model.Timetable) -> List<Text> {
 
   for rule, tried in in_all {
     rows.push("Rule: {candidates[rule].name}")
-    for count, lines in tried.lines_by_disturbances {
-      so_far = tried.lines_by_disturbances[..count + 1].sum()
-      if lines > 0 {
-        rows.push("{count} {ratio(lines, tried.lines)} {ratio(so_far, tried.lines)}")
-      }
-    }
+    rows.append(expected_odds(tried))
   }
 
   for rule, tried in in_all {
     means =
       List.filled_by(flights.size, at => by_flight[at][rule].disturbances() / flights[at].times)
     worst = flights[means.find_where(mean => mean == means.max()) else panic("no flight")]
-    averages = "{ratio(tried.disturbances(), tried.lines)} {ratio(tried.blockages, tried.lines)}"
-    rows.push("{candidates[rule].name} {averages} {worst.name}")
+    rows.push("{candidates[rule].name} {expected_averages(tried)} {worst.name}")
   }
 
   label = if winners.size == 1 { "Best rule" } else { "Best rules, tied" }
@@ -1076,7 +1076,7 @@ test "each flight of a schedule is cut by its own passengers" with scenarios {
     """
 
   files: [(Str, [u8])] = [("flights.txt", flights), ("rules.txt", rule_lines)]
-  scenarios.run(main, autostart: false, files: files, () => {
+  with_tool(files, () => {
     expect run_command("--summary --exact flights.txt rules.txt")
       == CommandResult { stdout: expected }
   })
@@ -1085,7 +1085,7 @@ test "each flight of a schedule is cut by its own passengers" with scenarios {
 test "a batch line that is malformed, a second one or in no rule is refused" with scenarios {
   start = "rows 1-2 ABC|DEF\noccupied all\n"
   files: [(Str, [u8])] = [("flight.txt", "{start}rule Whole\ngroup all\n")]
-  scenarios.run(main, autostart: false, files: files, () => {
+  with_tool(files, () => {
     expect run_command("-", input: "{start}rule None\ngroup all\nbatch 0\n") == CommandResult {
       exit_code: 1,
       stderr: "standup: -:5: expected passengers from 1 to 999, as in: batch 25\n",

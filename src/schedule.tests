@@ -1,19 +1,14 @@
 import random
+import ./fixtures { flight_in, statements_in }
 
 // Reads files named a, b and c, whose lines are separated by semicolons.
 fn entries_in(files: [Str]) -> List<Entry> {
-  read(List.filled_by(files.size, index => {
-    statement.parse_file("abc"[index..index + 1], files[index].replace(";", "\n"))
-  }))
+  read(List.filled_by(files.size, at => statements_in(files[at], file: "abc"[at..at + 1])))
 }
 
 fn mistake_in(files: [Str]) -> Text {
   _ = entries_in(files) catch e { return e.message }
   "no mistake"
-}
-
-fn alone(lines: Str) -> Flight {
-  flight.assemble(statement.parse_file("alone", lines.replace(";", "\n")))
 }
 
 const any_order = "rule r; group all"
@@ -34,7 +29,7 @@ test "no party, early boarder or empty seat carries over to another flight" {
   (first, second) = ("occupied all; {each(bookings)}", "{each(bookings)}; occupied 1 2C")
   entries = entries_in(["{cabin}; flight X; {first}; flight Y; {second}; {any_order}"])
   expect entries.map(entry => entry.flight)
-    == [alone("{cabin}; {first}; {any_order}"), alone("{cabin}; {second}; {any_order}")]
+    == [flight_in("{cabin}; {first}; {any_order}"), flight_in("{cabin}; {second}; {any_order}")]
 }
 
 test "a flight has its own rows, or else those at the top of its own file" {
@@ -45,7 +40,7 @@ test "a flight has its own rows, or else those at the top of its own file" {
 
   cabins: List<Text> = ["rows 1 D|E|F", "rows 1 A|B; rows 2 A|C", "rows 7 G|H"]
   expect entries.map(entry => entry.flight)
-    == cabins.map(cabin => alone("{cabin}; occupied all; {any_order}"))
+    == cabins.map(cabin => flight_in("{cabin}; occupied all; {any_order}"))
 
   expect mistake_in(["rows 1 A|B; flight X; occupied all; {any_order}", "flight Y; occupied all"])
     == "the cabin has no seats: add a line such as: rows 1-30 ABC|DEF (flight Y)"
@@ -62,7 +57,8 @@ test "any other line may stand above a flight's rows, and so may another flight'
     "{one_flight}; flight Y; times 2; rows 1 C|D; rule r; batch 9; group all; rows 2 E|F; occupied all",
   ])
 
-  expect entries[1].flight == alone("rows 1 C|D; rows 2 E|F; occupied all; {any_order}; batch 9")
+  expect entries[1].flight
+    == flight_in("rows 1 C|D; rows 2 E|F; occupied all; {any_order}; batch 9")
 }
 
 // Draws a schedule's file, in which each flight has any of its lines in any order. No two cabins
@@ -120,7 +116,7 @@ test "every flight has every rule, wherever it stands" {
   ])
 
   expected =
-    alone("rows 1 A|B; occupied all; rule p; group A; group B; rule q; group all; {any_order}")
+    flight_in("rows 1 A|B; occupied all; rule p; group A; group B; rule q; group all; {any_order}")
   expect entries.map(entry => entry.flight) == [expected, expected]
   expect mistake_in([any_order, "rows 1 A|B; flight X; occupied all; group A"])
     == "b:4: a group has to follow a rule (flight X)"
@@ -132,7 +128,7 @@ test "a batch line is its rule's on every flight, even below a flight line" {
   ])
 
   expected =
-    alone("rows 1 A|B; occupied all; rule p; batch 2; group all; rule q; batch 1; group all")
+    flight_in("rows 1 A|B; occupied all; rule p; batch 2; group all; rule q; batch 1; group all")
   expect entries.map(entry => entry.flight) == [expected, expected]
   expect mistake_in([any_order, "rows 1 A|B; flight X; occupied all; batch 1"])
     == "b:4: a batch has to follow a rule (flight X)"
