@@ -1,4 +1,6 @@
-// These tests run the real main on a simulated machine.
+// Runs the real main on a simulated machine. These tests are of the report on one flight, and
+// command/ has a file for each other topic.
+
 import server/scenarios { CommandResult, run_command }
 
 pub const passengers = """
@@ -69,21 +71,6 @@ test "--summary leaves out the odds" with scenarios {
   })
 }
 
-test "--groups shows a party together and early boarding kept" with scenarios {
-  expected = """
-    Rule: Outside in
-    Group of each seat (0 boards early, - is empty):
-      1  A:1 B:2 C:3 | D:- E:1
-      2  A:1 B:1 C:3 | D:3 E:0
-
-    """
-
-  with_tool(() => {
-    expect run_command("--groups --summary flight rules -", input: "empty 1D").stdout
-      .contains(expected)
-  })
-}
-
 test "the overview counts seats, passengers and all who board early with a companion"
     with scenarios {
   with_tool(() => {
@@ -127,47 +114,6 @@ test "all five of the overview's counts have the comma" with scenarios {
   })
 }
 
-test "--groups draws the rows from the front, with every aisle between two seats" with scenarios {
-  with_tool(() => {
-    input = "rows 10 A||K\nrows 9 A|D|K\noccupied all\nrule r\ngroup all"
-    expect run_command("--groups --summary -", input: input).stdout
-      .contains("empty):\n  9  A:1 | D:1 | K:1\n 10  A:1 | | K:1\n\n")
-  })
-}
-
-test "--groups draws an aisle at the end of a row" with scenarios {
-  input = """
-    rows 12 ABC|
-    rows 14 ABC|DEF
-    occupied 1-99ABC
-    party 12-14A
-    early 12-14C
-    rule Back first
-    group K 14-99
-    group all
-    """
-
-  expected = """
-    6 passengers in 9 seats: 1 party, 4 traveling alone, 2 boarding early
-
-    Rule: Back first
-    Group of each seat (0 boards early, - is empty):
-     12  A:1 B:2 C:0 |
-     14  A:1 B:1 C:0 | D:- E:- F:-
-
-    Rule        Expected disturbances  Expected blockages  Group sizes
-    Back first                    9/2                   3  3 1
-
-    Best rule: Back first
-
-    """
-
-  with_tool(() => {
-    expect run_command("--summary --groups --exact -", input: input)
-      == CommandResult { stdout: expected }
-  })
-}
-
 test "rules that tie are all named" with scenarios {
   with_tool(() => {
     output = run_command("flight -", input: "rule One\ngroup all\nrule Two\ngroup 1-2").stdout
@@ -188,172 +134,5 @@ test "the best of four rules is named wherever it stands" with scenarios {
       output = run_command("--summary flight -", input: listed.join("\n")).stdout
       expect output.ends_with("\nBest rule: Outside in\n")
     }
-  })
-}
-
-test "a couple in a center block goes in together, and no stranger gets up for it" with scenarios {
-  input = """
-    rows 1 ABC|DEF|GHJ
-    occupied 1DEF
-    party 1EF
-    rule Free for all
-    group all
-    """
-
-  expected = """
-    3 passengers in 9 seats: 1 party, 1 traveling alone, 0 boarding early
-
-    Rule: Free for all
-    Disturbances  Chance  This or fewer
-               0       1              1  ##############################
-
-    Rule          Expected disturbances  Expected blockages  Group sizes
-    Free for all                      0                   0  3
-
-    Best rule: Free for all
-
-    """
-
-  with_tool(() => {
-    expect run_command("--exact -", input: input) == CommandResult { stdout: expected }
-  })
-}
-
-test "a run takes the aisle with fewer seats before it, empty or not, or else the left"
-    with scenarios {
-  input = """
-    rows 1-3 ABC|DEFG|HJK
-    occupied DEFG
-    empty 1G
-    party 1EF
-    party 2DEF
-    party 3EFG
-    early 1D
-    rule Free for all
-    group all
-    rule Outside in
-    group window
-    group middle
-    group aisle
-    """
-
-  expected = """
-    11 passengers in 30 seats: 3 parties, 3 traveling alone, 1 boarding early
-
-    Rule: Free for all
-    Group of each seat (0 boards early, - is empty):
-      1  A:- B:- C:- | D:0 E:1 F:1 G:- | H:- J:- K:-
-      2  A:- B:- C:- | D:1 E:1 F:1 G:1 | H:- J:- K:-
-      3  A:- B:- C:- | D:1 E:1 F:1 G:1 | H:- J:- K:-
-
-    Disturbances  Chance  This or fewer
-               1       1              1  ##############################
-
-    Rule: Outside in
-    Group of each seat (0 boards early, - is empty):
-      1  A:- B:- C:- | D:0 E:2 F:2 G:- | H:- J:- K:-
-      2  A:- B:- C:- | D:2 E:2 F:2 G:3 | H:- J:- K:-
-      3  A:- B:- C:- | D:3 E:2 F:2 G:2 | H:- J:- K:-
-
-    Disturbances  Chance  This or fewer
-               1       1              1  ##############################
-
-    Rule          Expected disturbances  Expected blockages  Group sizes
-    Free for all                      1                 7/5  10
-    Outside in                        1                 4/3  0 8 2
-
-    Best rule: Outside in
-
-    """
-
-  with_tool(() => {
-    expect run_command("--exact --groups -", input: input) == CommandResult { stdout: expected }
-  })
-}
-
-test "companions across an aisle or in another row aren't in one run" with scenarios {
-  input = """
-    rows 1-4 ABC|DEF|GHJ
-    occupied 1DEG 2DE 3F 4DEF 4G
-    party 1EG
-    party 2E 3F
-    party 4DEF
-    rule Free for all
-    group all
-    """
-
-  expected = """
-    10 passengers in 36 seats: 3 parties, 3 traveling alone, 0 boarding early
-
-    Rule: Free for all
-    Disturbances  Chance  This or fewer
-               0     1/4            1/4  ###############
-               1     1/2            3/4  ##############################
-               2     1/4              1  ###############
-
-    Rule          Expected disturbances  Expected blockages  Group sizes
-    Free for all                      1                 7/3  10
-
-    Best rule: Free for all
-
-    """
-
-  with_tool(() => {
-    expect run_command("--exact -", input: input) == CommandResult { stdout: expected }
-  })
-}
-
-test "a flight or a rule can have a number such as #10 in its name" with scenarios {
-  input = """
-    flight XY #10 # our #1 route
-    times 3
-    rows 1 AC|DF
-    rows 2 ABC|DEF
-    occupied all #2A was rebooked
-    party 2EF
-    #2 is the smaller aircraft
-    flight XY#11 #stands in
-    rows 1-2 A|CD
-    occupied all
-    early 1C
-    rule Plan #1
-    group all
-    rule Plan #2 #
-    group window
-    group middle
-    group aisle
-    """
-
-  both_flights = """
-    2 flights, 4 departures
-
-    Flight  Times  Passengers  Could save  Best rule
-    XY #10      3          10           0  Plan #2
-    XY#11       1           6           0  Plan #2
-
-    Rule     Expected disturbances  Expected blockages  Worst flight
-    Plan #1                   21/8              317/60  XY #10
-    Plan #2                    1/4                41/8  XY#11
-
-    Best rule: Plan #2
-
-    """
-
-  one_flight = """
-    10 passengers in 10 seats: 1 party, 8 traveling alone, 0 boarding early
-
-    Rule     Expected disturbances  Expected blockages  Group sizes
-    Plan #1                  3.000               5.778  10
-    Plan #2                  0.000               5.500  5 1 4
-
-    Best rule: Plan #2
-
-    """
-
-  with_tool(() => {
-    expect run_command("--summary --exact -", input: input)
-      == CommandResult { stdout: both_flights }
-    expect run_command("--summary --flight 'XY #10' -", input: input)
-      == CommandResult { stdout: one_flight }
   })
 }
