@@ -218,3 +218,40 @@ test "each flight of a schedule is cut by its own passengers" with scenarios {
       == CommandResult { stdout: expected }
   })
 }
+
+test "on an empty flight, each group is one empty batch" with scenarios {
+  input = """
+    rows 1 AB|C
+    occupied all
+    empty all
+    rule Whole
+    group window
+    group all
+    rule Twos
+    batch 2
+    group all
+    """
+
+  expected = """
+    0 passengers in 3 seats: 0 parties, 0 traveling alone, 0 boarding early
+
+    Rule: Whole
+    Disturbances    Chance  This or fewer
+               0  100.000%       100.000%  ##############################
+
+    Rule: Twos
+    Disturbances    Chance  This or fewer
+               0  100.000%       100.000%  ##############################
+
+    Rule   Expected disturbances  Expected blockages  Group sizes
+    Whole                  0.000               0.000  0 0
+    Twos                   0.000               0.000  0
+
+    Best rules, tied: Whole; Twos
+
+    """
+
+  with_tool(() => {
+    expect run_command("-", input: input) == CommandResult { stdout: expected }
+  })
+}

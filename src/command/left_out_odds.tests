@@ -23,6 +23,20 @@ fn random_and_in_turn() -> Text {
   "rule Random\ngroup all\nrule In turn\n{groups}group all"
 }
 
+// Fills 14 rows of ABC|DEF with 42 couples, whose members sit apart.
+fn scattered_couples() -> Text {
+  couples = """
+    10A 12D, 13A 13D, 1D 5C, 13E 7A, 5B 8C, 14B 9A, 9E 8B,
+    1E 4C, 12F 6E, 3C 5F, 5D 11D, 8F 11C, 2A 10B, 10D 2D,
+    13B 11F, 6B 9B, 1A 14C, 8D 10E, 14F 7D, 13F 3D, 6C 5A,
+    8A 4D, 14E 1F, 4F 12B, 7E 4A, 14A 2E, 3A 3F, 10C 3E,
+    13C 7F, 9F 1B, 10F 11A, 11E 6D, 14D 4E, 6F 8E, 12C 12A,
+    5E 2B, 7B 12E, 9D 1C, 2C 2F, 4B 11B, 9C 3B, 7C 6A
+    """
+
+  couples.split(',').map(seats => "party {seats.trim()}\n").join("")
+}
+
 test "odds that are too hard to count are left out, and the rest is still reported" with scenarios {
   with_tool(() => {
     input = tangled_flight() + random_and_in_turn()
@@ -33,6 +47,38 @@ test "odds that are too hard to count are left out, and the rest is still report
     expect ran.stdout.contains("Rule: In turn\nDisturbances")
     expect ran.stdout.ends_with("Best rule: In turn\n")
     expect run_command("--summary -", input: input).exit_code == 0
+  })
+}
+
+test "batches can give odds to a flight that has none without them" with scenarios {
+  input = "rows 1-14 ABC|DEF\noccupied all\n{scattered_couples()}"
+    + "rule Free for all\ngroup all\nrule Ones\nbatch 1\ngroup all\n"
+
+  expected = """
+    84 passengers in 84 seats: 42 parties, 0 traveling alone, 0 boarding early
+
+    Rule: Free for all
+    The odds weren't counted: scattered parties link 42 parties and lone passengers in rows 1 to 14.
+    A larger --effort allows more time and memory. The comparison below is still exact.
+
+    Rule: Ones
+    Disturbances    Chance  This or fewer
+              37  100.000%       100.000%  ##############################
+
+    Rule          Expected disturbances  Expected blockages  Group sizes
+    Free for all                 41.500              35.452  84
+    Ones                         37.000              40.000  2 2 2 2 2 2 2 2 2 0 2 2 2 2 0 2 2 2 2 2 2 2 2 0 0 2 2 2 2 0 0 2 2 2 2 2 2 0 2 0 2 0 0 0 2 0 2 0 0 0 2 0 0 0 0 0 2 0 2 2 0 0 2 0 0 0 2 0 0 0 0 0 0 0 2 0 0 0 0 0 0 0 0 0
+
+    Best rule: Ones
+
+    """
+
+  with_tool(() => {
+    expect run_command("-", input: input) == CommandResult {
+      exit_code: 3,
+      stdout: expected,
+      stderr: "standup: the odds weren't counted for Free for all\n",
+    }
   })
 }
 
@@ -135,17 +181,8 @@ test "a flight keeps its odds when two party lines are swapped" with scenarios {
 }
 
 test "if one flight's odds are left out, so are the schedule's" with scenarios {
-  couples = """
-    10A 12D, 13A 13D, 1D 5C, 13E 7A, 5B 8C, 14B 9A, 9E 8B,
-    1E 4C, 12F 6E, 3C 5F, 5D 11D, 8F 11C, 2A 10B, 10D 2D,
-    13B 11F, 6B 9B, 1A 14C, 8D 10E, 14F 7D, 13F 3D, 6C 5A,
-    8A 4D, 14E 1F, 4F 12B, 7E 4A, 14A 2E, 3A 3F, 10C 3E,
-    13C 7F, 9F 1B, 10F 11A, 11E 6D, 14D 4E, 6F 8E, 12C 12A,
-    5E 2B, 7B 12E, 9D 1C, 2C 2F, 4B 11B, 9C 3B, 7C 6A
-    """
-
   input = "rows 1-14 ABC|DEF\nflight Quiet\ntimes 9\noccupied 1AB\nflight Charter\noccupied all\n"
-    + couples.split(',').map(seats => "party {seats.trim()}\n").join("")
+    + scattered_couples()
     + "rule Free for all\ngroup all\n"
 
   expected = """

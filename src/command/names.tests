@@ -57,3 +57,52 @@ test "a flight or a rule can have a number such as #10 in its name" with scenari
       == CommandResult { stdout: one_flight }
   })
 }
+
+test "no control character in a name reaches the terminal" with scenarios {
+  input = """
+    rows 1 A|A
+    rule Win\u{1B}dows
+    group window
+    flight X\u{1B}Y
+    rows 1 ABC|
+    occupied all
+    times 3
+    group all
+    flight Z
+    rows 1-2 AB|
+    occupied all
+    early 2B
+    """
+
+  expected = """
+    2 flights, 4 departures
+
+    Flight  Times  Passengers  Could save  Best rule
+    X\u{FFFD}Y         3           3           0  Win\u{FFFD}dows
+    Z           1           4           0  Win\u{FFFD}dows
+
+    Rule: Win\u{FFFD}dows
+    Disturbances  Chance  This or fewer
+               0     3/8            3/8  ##################
+               1     5/8              1  ##############################
+
+    Rule      Expected disturbances  Expected blockages  Worst flight
+    Win\u{FFFD}dows                    5/8                15/8  Z
+
+    Best rule: Win\u{FFFD}dows
+
+    """
+
+  with_tool(() => {
+    expect run_command("--exact -", input: input) == CommandResult { stdout: expected }
+  })
+}
+
+test "a table drops a direction mark from a flight's name, and replaces one in a rule's"
+    with scenarios {
+  input = "flight X\u{200E}Y\nrows 1 A|\noccupied all\nrule P\u{200E}Q\ngroup all"
+  with_tool(() => {
+    expect run_command("--summary -", input: input).stdout.lines()[3].words().list()
+      == ["XY", "1", "1", "0.000", "P\u{FFFD}Q"]
+  })
+}

@@ -115,6 +115,14 @@ test "two words the other way round name all the seats of both" with scenarios {
   })
 }
 
+test "a rule has to cover an early boarder too" with scenarios {
+  with_tool(() => {
+    input = "rows 1 AB|C\noccupied all\nearly 1B\nrule Windows only\ngroup window\n"
+    expect run_command("--summary -", input: input)
+      == CommandResult { exit_code: 1, stderr: "standup: -:4: this rule has no group for 1B\n" }
+  })
+}
+
 test "a batch line that is malformed, a second one or in no rule is refused" with scenarios {
   start = "rows 1-2 ABC|DEF\noccupied all\n"
   files: [(Str, [u8])] = [("flight.txt", "{start}rule Whole\ngroup all\n")]
@@ -151,6 +159,16 @@ test "a line in no flight is refused" with scenarios {
       == CommandResult { exit_code: 1, stderr: "standup: -:2: early {message}" }
     expect run_command("flight rules -", input: "times 2")
       == CommandResult { exit_code: 1, stderr: "standup: -:1: times {message}" }
+  })
+}
+
+test "a times line in no flight is refused before a bad seat or a bad --flight" with scenarios {
+  with_tool(() => {
+    input = "rows 1 AB|C\noccupied 1D\ntimes 2\nrule Free for all\ngroup all\n"
+    expect run_command("--flight Noon -", input: input) == CommandResult {
+      exit_code: 1,
+      stderr: "standup: -:3: times needs a flight line above it, in the same file\n",
+    }
   })
 }
 

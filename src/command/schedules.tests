@@ -304,9 +304,27 @@ test "--flight needs a name that some flight has" with scenarios {
   })
 }
 
+test "--flight is refused if the input isn't a schedule" with scenarios {
+  with_tool(() => {
+    input = "rows 1 AB|C\noccupied all\nrule Free for all\ngroup all\n"
+    expect run_command("--flight Noon -", input: input)
+      == CommandResult { exit_code: 2, stderr: "standup: no flight is named Noon\n" }
+  })
+}
+
 test "--groups on a schedule needs --flight" with scenarios {
   with_tool(fleet_files, () => {
     expect run_command("--groups {fleet}") == CommandResult {
+      exit_code: 2,
+      stderr: "standup: on a schedule, --groups needs --flight NAME\n",
+    }
+  })
+}
+
+test "--groups needs --flight even if the schedule has just one flight" with scenarios {
+  with_tool(() => {
+    input = "rows 1 AB|C\nflight Early\noccupied all\nrule Free for all\ngroup all\n"
+    expect run_command("--groups -", input: input) == CommandResult {
       exit_code: 2,
       stderr: "standup: on a schedule, --groups needs --flight NAME\n",
     }

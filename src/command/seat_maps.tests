@@ -58,3 +58,36 @@ test "--groups draws an aisle at the end of a row" with scenarios {
       == CommandResult { stdout: expected }
   })
 }
+
+test "a row with no seats isn't drawn, and an empty last group has a size" with scenarios {
+  input =
+    "rows 12 ABC|DE\r\nrows 13 |\rrows 14 |ABC\noccupied all # full\r\nparty 12C 14A\rearly 14B\n"
+      + "rule Spare groups\r\ngroup window\rgroup all\ngroup 20-28\r\n"
+      + "rule Spare batches\rbatch 3\ngroup all\r\ngroup 20-28\r"
+
+  expected = """
+    8 passengers in 8 seats: 1 party, 6 traveling alone, 1 boarding early
+
+    Rule: Spare groups
+    Group of each seat (0 boards early, - is empty):
+     12  A:1 B:2 C:2 | D:2 E:1
+     14  | A:2 B:0 C:1
+
+    Rule: Spare batches
+    Group of each seat (0 boards early, - is empty):
+     12  A:1 B:2 C:1 | D:2 E:3
+     14  | A:1 B:0 C:1
+
+    Rule           Expected disturbances  Expected blockages  Group sizes
+    Spare groups                     3/2                40/9  3 4 0
+    Spare batches                      4                   5  4 2 1 0
+
+    Best rule: Spare groups
+
+    """
+
+  with_tool(() => {
+    expect run_command("--summary --groups --exact -", input: input)
+      == CommandResult { stdout: expected }
+  })
+}
