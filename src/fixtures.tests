@@ -41,3 +41,18 @@ pub fn groups_in(lines: Str) -> List<List<Party>> {
   read = flight_in(lines)
   read.rules[0].call_groups(read.parties)
 }
+
+pub fn mistake_in(lines: Str) -> Text {
+  _ = flight_in(lines) catch e { return e.message }
+  "no mistake"
+}
+
+// Lists the parties, with a star on those that board early.
+pub fn parties_in(lines: Str) -> Text {
+  flight_in("{lines}; rule r; group all").parties
+    .map(party => {
+      party.seats.map(seat => seat.name()).join("+")
+        + if party.needs_early_boarding { "*" } else { "" }
+    })
+    .join(" ")
+}

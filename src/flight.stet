@@ -5,6 +5,7 @@ import ./cabin { Seat }
 import ./party { Party }
 import ./pattern
 import ./rule { Rule }
+import ./seat_words
 import ./statement { Keyword, Mistake, Statement }
 
 // The seats are in order from the front left. Each occupied one belongs to exactly one party.
@@ -108,17 +109,6 @@ fn read_cabin(statements: [Statement]) -> (List<Seat>, Int) {
   (seats.sorted_by(seat => seat.row), aisle_count else panic("seats without a layout"))
 }
 
-fn seats_named(statement: Statement, seats: [Seat]) -> List<Seat> {
-  claim if succeeds { result == seats.filter(seat => statement.names(seat)) }
-
-  patterns = statement.patterns()
-  if patterns.find_where(pattern => not pattern.is_found_in(seats)) is some(index) {
-    fail statement.mistake("{statement.words[index]} names a seat that isn't in the cabin")
-  }
-
-  seats.filter(seat => patterns.any(pattern => pattern.matches(seat)))
-}
-
 // Returns the seats that the lines with this keyword name.
 fn seats_listed(statements: [Statement], keyword: Keyword, seats: [Seat]) -> Set<Seat> {
   claim if succeeds {
@@ -133,7 +123,7 @@ fn seats_listed(statements: [Statement], keyword: Keyword, seats: [Seat]) -> Set
       listed.has(seat) == (seats.has(seat) and is_listed(statements[..at], keyword, seat))
     }
 
-    if statement.keyword == keyword { listed.extend(seats_named(statement, seats)) }
+    if statement.keyword == keyword { listed.extend(seat_words.read_seats(statement, seats)) }
   }
 
   listed
@@ -149,35 +139,6 @@ fn read_occupied(statements: [Statement], seats: [Seat]) -> Set<Seat> {
   }
 
   seats_listed(statements, :occupied, seats).difference(seats_listed(statements, :empty, seats))
-}
-
-// A `party` or `early` line names particular people, so a slip there would change who travels.
-fn refuse_slips(statement: Statement, seats: [Seat]) {
-  for index, pattern in statement.patterns() {
-    word = statement.words[index]
-    if pattern.lacks_rows() {
-      fail statement.mistake("{word} needs a row, as in 12A or window:10-19")
-    }
-
-    if pattern.missing_end(seats) is some(row) {
-      fail statement.mistake("{word} names no seat in row {row}")
-    }
-  }
-}
-
-fn passengers_named(statement: Statement, seats: [Seat], occupied: Set<Seat>) -> List<Seat> {
-  claim if succeeds { result == seats.filter(seat => statement.names(seat)) }
-  claim if succeeds {
-    every seat in result { occupied.has(seat) }
-  }
-
-  named = seats_named(statement, seats)
-  refuse_slips(statement, named)
-  if named.first_where(seat => not occupied.has(seat)) is some(seat) {
-    fail statement.mistake("{seat.name()} isn't occupied")
-  }
-
-  named
 }
 
 // Makes a party for each `party` line, and one for each passenger who is left.
@@ -196,7 +157,7 @@ fn form_parties(statements: [Statement], seats: [Seat], occupied: Set<Seat>) -> 
     invariant follow_party_lines(parties, statements[..at], seats)
 
     if statement.keyword is not :party { continue }
-    members = passengers_named(statement, seats, occupied)
+    members = seat_words.read_passengers(statement, seats, occupied)
     if members.first_where(seat => accompanied.has(seat)) is some(seat) {
       fail statement.mistake("{seat.name()} is already in another party")
     }
@@ -239,7 +200,9 @@ fn read_early(statements: [Statement], seats: [Seat], occupied: Set<Seat>) -> Se
   for at, statement in statements {
     invariant every seat in seats { early.has(seat) == is_listed(statements[..at], :early, seat) }
 
-    if statement.keyword is :early { early.extend(passengers_named(statement, seats, occupied)) }
+    if statement.keyword is :early {
+      early.extend(seat_words.read_passengers(statement, seats, occupied))
+    }
   }
 
   early
@@ -282,7 +245,6 @@ fn parse_batch_size(words: [Text]) -> BatchSize? {
   BatchSize.of(try number.parse_digits(10))
 }
 
-// A group may name seats that this cabin lacks, so that one file of rules can serve many cabins.
 fn read_rules(statements: [Statement], parties: [Party]) -> List<Rule> {
   // There is a rule to name as best, and no rule leaves a passenger out.
   claim if succeeds { result.size > 0 and all_cover(result, parties) }
@@ -305,7 +267,7 @@ fn read_rules(statements: [Statement], parties: [Party]) -> List<Rule> {
 
       edit rule = rules[rules.size - 1]
       if statement.keyword is :group {
-        rule.groups.push(statement.patterns())
+        rule.groups.push(seat_words.read_group(statement))
       } else {
         size = parse_batch_size(statement.words)
           else fail statement.mistake("expected passengers from 1 to 999, as in: batch 25")

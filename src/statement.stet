@@ -1,7 +1,7 @@
 // Splits input files into statements: a keyword and its words, one to a line.
 
 import ./cabin { Seat }
-import ./pattern { Pattern }
+import ./pattern
 
 pub type Keyword = rows | occupied | empty | party | early | rule | group | batch | flight | times
 
@@ -21,35 +21,6 @@ pub fn Statement.lacks_flight(self) -> Mistake {
 // Whether one of the statement's words is a pattern that matches the seat.
 pub spec fn Statement.names(self, seat: Seat) -> Bool {
   any word in @words { pattern.parse(word) is some(parsed) and parsed.matches(seat) }
-}
-
-// `patterns` has one for each word.
-fn Statement.refuse_stray_spaces(self, patterns: [Pattern]) {
-  for at in 1..patterns.size {
-    joint = patterns[at - 1].joint_with(patterns[at]) else continue
-    (first, second) = (@words[at - 1], @words[at])
-    fail @mistake(
-      "\"{first} {second}\" may have a stray space: write {first}{joint}{second}, or {second} {first} for all the seats of both"
-    )
-  }
-}
-
-// Reads the statement's words as seat patterns.
-pub fn Statement.patterns(self) -> List<Pattern> {
-  claim if succeeds {
-    every seat: Seat { result.any(pattern => pattern.matches(seat)) == @names(seat) }
-  }
-
-  if @words.is_empty() { fail @mistake("{@keyword.name} needs some seats") }
-  patterns = @words.map(word => {
-    pattern.parse(word) else fail @mistake(
-      "can't read {word}: expected seats such as 12A, 10-19, 10-19ABC, window:10-19 or all"
-    )
-  })
-
-  // On a `party` or `early` line, a stray space is refused as a word that needs a row.
-  if @keyword is :occupied | :empty | :group { @refuse_stray_spaces(patterns) }
-  patterns
 }
 
 // A # starts a comment, unless it's in a flight's or a rule's name and a digit follows it.

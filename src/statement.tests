@@ -69,13 +69,3 @@ test "an unknown keyword is refused" {
     message: "f:2: a line can't begin with seats, only with: rows, occupied, empty, party, early, rule, group, batch, flight, times",
   }
 }
-
-test "patterns have to be there, and be readable" {
-  expect parse_file("f", "early")[0].patterns() fails Mistake {
-    message: "f:1: early needs some seats",
-  }
-
-  expect parse_file("f", "early 1A A1")[0].patterns() fails Mistake {
-    message: "f:1: can't read A1: expected seats such as 12A, 10-19, 10-19ABC, window:10-19 or all",
-  }
-}
