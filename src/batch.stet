@@ -3,7 +3,9 @@
 import ./cabin { Seat }
 import ./party { Party }
 
-pub type BatchSize = Int where 1 <= it <= 999
+pub const max_size = 999
+
+pub type BatchSize = Int where 1 <= it <= max_size
 
 // Whether one seat is further back than another, or further left in the same row.
 spec fn is_counted_before(seat: Seat, other: Seat) -> Bool {

@@ -1,6 +1,6 @@
 // Builds a flight from the statements that describe it, and refuses one that makes no sense.
 
-import ./batch { BatchSize }
+import ./batch
 import ./cabin { Seat }
 import ./party { Party }
 import ./pattern
@@ -240,11 +240,6 @@ fn read_parties(statements: [Statement], seats: [Seat]) -> List<Party> {
   parties.sorted_by(seating_key)
 }
 
-fn parse_batch_size(words: [Text]) -> BatchSize? {
-  [number] = words else return none
-  BatchSize.of(try number.parse_digits(10))
-}
-
 fn read_rules(statements: [Statement], parties: [Party]) -> List<Rule> {
   // There is a rule to name as best, and no rule leaves a passenger out.
   claim if succeeds { result.size > 0 and all_cover(result, parties) }
@@ -252,8 +247,7 @@ fn read_rules(statements: [Statement], parties: [Party]) -> List<Rule> {
   var rules = List<Rule>(), headings = List<Statement>()
   for statement in statements {
     if statement.keyword is :rule {
-      name = statement.words.join(" ")
-      if name.is_empty() { fail statement.mistake("a rule needs a name") }
+      name = statement.name()
       if rules.any(rule => rule.name == name) {
         fail statement.mistake("another rule has this name")
       }
@@ -269,9 +263,7 @@ fn read_rules(statements: [Statement], parties: [Party]) -> List<Rule> {
       if statement.keyword is :group {
         rule.groups.push(seat_words.read_group(statement))
       } else {
-        size = parse_batch_size(statement.words)
-          else fail statement.mistake("expected passengers from 1 to 999, as in: batch 25")
-
+        size = statement.number(most: batch.max_size, unit: "passengers", example: 25)
         if rule.batch_size is not none {
           fail statement.mistake("this rule already has a batch line")
         }

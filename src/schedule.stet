@@ -3,7 +3,9 @@
 import ./flight { Flight }
 import ./statement { Mistake, Statement }
 
-pub type Times = Int where 1 <= it <= 9999
+const max_times = 9999
+
+pub type Times = Int where 1 <= it <= max_times
 
 // One of a schedule's flights, which departs `times` times.
 pub data Entry { name: Text, times: Times, flight: Flight }
@@ -46,17 +48,10 @@ fn refuse_late_rows(name: Str, lines: [Statement]) {
   }
 }
 
-fn parse_times(words: [Text]) -> Times? {
-  [number] = words else return none
-  Times.of(try number.parse_digits(10))
-}
-
 fn read_times(lines: [Statement]) -> Times {
   given = lines.filter(statement => statement.keyword is :times)
   first = given.first() else return 1
-  times = parse_times(first.words)
-    else fail first.mistake("expected departures from 1 to 9999, as in: times 365")
-
+  times = first.number(most: max_times, unit: "departures", example: 365)
   if given.get(1) is some(second) { fail second.mistake("this flight already has a times line") }
   times
 }
@@ -119,8 +114,7 @@ pub fn read(files: [List<Statement>]) -> List<Entry> {
     for index, heading in headings {
       invariant follow_in_turn(entries, files[..at].flat_map(lines_by_flight) + sections[..index])
 
-      name = heading.words.join(" ")
-      if name.is_empty() { fail heading.mistake("a flight needs a name") }
+      name = heading.name()
       if names.has(name) { fail heading.mistake("another flight is named {name}") }
       names.add(name)
       entries.push(read_entry(name, sections[index], cabins[at], rules))

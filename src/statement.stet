@@ -23,6 +23,23 @@ pub spec fn Statement.names(self, seat: Seat) -> Bool {
   any word in @words { pattern.parse(word) is some(parsed) and parsed.matches(seat) }
 }
 
+// Reads the name on a `flight` or `rule` line.
+pub fn Statement.name(self) -> Text {
+  if @words.is_empty() { fail @mistake("a {@keyword.name} needs a name") }
+  @words.join(" ")
+}
+
+// Reads the one number on a `batch` or `times` line. `unit` and `example` are for the message.
+pub fn Statement.number(self, most: Int, unit: Str, example: Int) -> Int {
+  claim if succeeds { 1 <= result <= most }
+
+  if @words is [word] and word.parse_digits(10) is some(number) and 1 <= number <= most {
+    return number
+  }
+
+  fail @mistake("expected {unit} from 1 to {most}, as in: {@keyword.name} {example}")
+}
+
 // A # starts a comment, unless it's in a flight's or a rule's name and a digit follows it.
 fn without_comment(line: Str) -> Str {
   has_name =
