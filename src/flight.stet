@@ -1,10 +1,10 @@
 // Builds a flight from the statements that describe it, and refuses one that makes no sense.
 
-import ./batch
 import ./cabin { Seat }
 import ./party { Party }
 import ./pattern
 import ./rule { Rule }
+import ./rulebook
 import ./seat_words
 import ./statement { Keyword, Mistake, Statement }
 
@@ -58,14 +58,6 @@ pub spec fn follow_early_lines(parties: [Party], statements: [Statement], seats:
     and every seat in seats {
       if is_listed(statements, :early, seat) { is_occupied(statements, seats, seat) }
     }
-}
-
-pub spec fn all_cover(rules: [Rule], parties: [Party]) -> Bool {
-  every rule in rules {
-    every party in parties {
-      every seat in party.seats { rule.covers(seat) }
-    }
-  }
 }
 
 fn with_keyword(statements: [Statement], keyword: Keyword) -> List<Statement> {
@@ -240,53 +232,6 @@ fn read_parties(statements: [Statement], seats: [Seat]) -> List<Party> {
   parties.sorted_by(seating_key)
 }
 
-fn read_rules(statements: [Statement], parties: [Party]) -> List<Rule> {
-  // There is a rule to name as best, and no rule leaves a passenger out.
-  claim if succeeds { result.size > 0 and all_cover(result, parties) }
-
-  var rules = List<Rule>(), headings = List<Statement>()
-  for statement in statements {
-    if statement.keyword is :rule {
-      name = statement.name()
-      if rules.any(rule => rule.name == name) {
-        fail statement.mistake("another rule has this name")
-      }
-
-      rules.push(Rule { name, groups: [] })
-      headings.push(statement)
-    } else if statement.keyword is :group | :batch {
-      if headings.last()?.file != statement.file {
-        fail statement.mistake("a {statement.keyword.name} has to follow a rule")
-      }
-
-      edit rule = rules[rules.size - 1]
-      if statement.keyword is :group {
-        rule.groups.push(seat_words.read_group(statement))
-      } else {
-        size = statement.number(most: batch.max_size, unit: "passengers", example: 25)
-        if rule.batch_size is not none {
-          fail statement.mistake("this rule already has a batch line")
-        }
-
-        rule.batch_size = size
-      }
-    }
-  }
-
-  if rules.is_empty() {
-    fail Mistake { message: "there is no rule to try: add a rule line, and its group lines" }
-  }
-
-  passengers = parties.flat_map(party => party.seats)
-  for index, rule in rules {
-    if passengers.first_where(seat => not rule.covers(seat)) is some(seat) {
-      fail headings[index].mistake("this rule has no group for {seat.name()}")
-    }
-  }
-
-  rules
-}
-
 // The statements may come in any order, except that a rule's `group` and `batch` lines follow it.
 pub fn assemble(statements: [Statement]) -> Flight {
   claim if succeeds { hold_everyone_once(result.parties, statements, result.seats) }
@@ -294,11 +239,11 @@ pub fn assemble(statements: [Statement]) -> Flight {
   claim if succeeds { follow_early_lines(result.parties, statements, result.seats) }
 
   claim if succeeds {
-    result.rules.size > 0 and all_cover(result.rules, result.parties)
+    result.rules.size > 0 and rulebook.all_cover(result.rules, result.parties)
   }
 
   (seats, aisle_count) = read_cabin(statements)
   parties = read_parties(statements, seats)
-  rules = read_rules(statements, parties)
+  rules = rulebook.read(statements, parties)
   Flight { seats, aisle_count, parties, rules }
 }

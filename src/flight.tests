@@ -1,5 +1,5 @@
 import random
-import ./fixtures { flight_in, mistake_in, parties_in, rule_of }
+import ./fixtures { flight_in, mistake_in, parties_in }
 import ./model
 
 test "passengers travel alone unless a party names them" {
@@ -39,13 +39,6 @@ test "a comment doesn't swallow the parties and early boarders of a file whose l
   expect parties_in("rows 1 AB|C; occupied all; # Bookings\rparty 1AB\rearly 1C\r") == "1A+1B 1C*"
 }
 
-test "rules keep their names and groups, even a group that no seat is in" {
-  flight = flight_in(
-    "rows 1 AB|C; occupied all; rule Outside in; group window; group middle; group 9 aisle"
-  )
-  expect flight.rules == [Rule { ..rule_of("window, middle, 9 aisle"), name: "Outside in" }]
-}
-
 test "mistakes in the cabin" {
   expect mistake_in("") == "the cabin has no seats: add a line such as: rows 1-30 ABC|DEF"
   expect mistake_in("rows 1") == "f:1: expected rows and their layout, as in: rows 1-30 ABC|DEF"
@@ -63,60 +56,6 @@ test "mistakes in the passengers" {
     == "f:3: 1B isn't occupied"
   expect mistake_in("rows 1 A|BC; occupied all; party 1AB; party 1BC")
     == "f:4: 1B is already in another party"
-}
-
-test "mistakes in the rules" {
-  start = "rows 1 A|BC; occupied all"
-  expect mistake_in(start) == "there is no rule to try: add a rule line, and its group lines"
-  expect mistake_in("{start}; rule") == "f:3: a rule needs a name"
-  expect mistake_in("{start}; group all") == "f:3: a group has to follow a rule"
-  expect mistake_in("{start}; rule r; group all; rule r") == "f:5: another rule has this name"
-  expect mistake_in("{start}; rule r; group window") == "f:3: this rule has no group for 1B"
-  expect mistake_in("{start}; {each("early 1B", "party 1AB")}; rule r; group window")
-    == "f:4: this rule has no group for 1B"
-}
-
-test "a group doesn't join a rule in another file" {
-  first = statement.parse_file("a", "rows 1 A|B\noccupied all\nrule r\ngroup A")
-  expect assemble(first + statement.parse_file("b", "group B")) fails Mistake {
-    message: "b:1: a group has to follow a rule",
-  }
-}
-
-test "a batch line belongs to the last rule above it, wherever it stands among the groups" {
-  lines =
-    each("batch 25; group A; group B", "group A; batch 25; group B", "group A; group B; batch 25")
-  flight =
-    flight_in("rows 1 A|B; occupied all; rule p; group all; rule q; {lines}; rule r; group all")
-  expect flight.rules == [
-    Rule { ..rule_of("all"), name: "p" },
-    Rule { ..rule_of("A, B"), name: "q", batch_size: 25 },
-    Rule { ..rule_of("all"), name: "r" },
-  ]
-}
-
-test "a rule has at most one batch line, with one number from 1 to 999" {
-  start = "rows 1 A|B; occupied all; rule r; group all"
-  for words in ["", "0", "1000", "-1", "+1", "1.5", "2 3", "1A", "all", "9".repeat(30)] {
-    expect mistake_in("{start}; batch {words}")
-      == "f:5: expected passengers from 1 to 999, as in: batch 25"
-  }
-
-  expect mistake_in("{start}; batch 4; group A; batch {each(4, 5)}")
-    == "f:7: this rule already has a batch line"
-  expect flight_in("{start}; batch 1; rule q; batch 999; group all").rules
-      .map(rule => rule.batch_size)
-    == [1, 999]
-}
-
-test "a batch line needs a rule above it in its own file" {
-  expect mistake_in("rows 1 A|B; occupied all; batch 4; rule r; group all")
-    == "f:3: a batch has to follow a rule"
-
-  first = statement.parse_file("a", "rows 1 A|B\noccupied all\nrule r\ngroup all")
-  expect assemble(first + statement.parse_file("b", "batch 4")) fails Mistake {
-    message: "b:1: a batch has to follow a rule",
-  }
 }
 
 // The letters are A to F in rows 1 and 2, so that random statements often name the same seat.

@@ -1,0 +1,80 @@
+// Reads the `rule`, `group` and `batch` lines.
+
+import ./batch
+import ./party { Party }
+import ./rule { Rule }
+import ./seat_words
+import ./statement { Mistake, Statement }
+
+// A rule as far as it has been read, and the `rule` line that started it.
+data Draft { heading: Statement, rule: Rule }
+
+pub spec fn all_cover(rules: [Rule], parties: [Party]) -> Bool {
+  every rule in rules {
+    every party in parties {
+      every seat in party.seats { rule.covers(seat) }
+    }
+  }
+}
+
+// Returns the rules in the order that they're given.
+pub fn read(statements: [Statement], parties: [Party]) -> List<Rule> {
+  // There is a rule to name as best, and no rule leaves a passenger out.
+  claim if succeeds { result.size > 0 and all_cover(result, parties) }
+
+  var drafts = List<Draft>()
+  for statement in statements {
+    match statement.keyword {
+      :rule => start_rule(edit drafts, statement)
+      :group => add_group(edit drafts, statement)
+      :batch => set_batch_size(edit drafts, statement)
+      else => {}
+    }
+  }
+
+  if drafts.is_empty() {
+    fail Mistake { message: "there is no rule to try: add a rule line, and its group lines" }
+  }
+
+  refuse_uncovered_seats(drafts, parties)
+  drafts.map(draft => draft.rule)
+}
+
+fn start_rule(edit drafts: List<Draft>, heading: Statement) {
+  name = heading.name()
+  if drafts.any(draft => draft.rule.name == name) {
+    fail heading.mistake("another rule has this name")
+  }
+
+  drafts.push(Draft { heading, rule: Rule { name, groups: [] } })
+}
+
+// Returns the index of the rule that a `group` or `batch` line belongs to.
+fn rule_above(drafts: [Draft], statement: Statement) -> Int {
+  if drafts.last()?.heading.file != statement.file {
+    fail statement.mistake("a {statement.keyword.name} has to follow a rule")
+  }
+
+  drafts.size - 1
+}
+
+fn add_group(edit drafts: List<Draft>, statement: Statement) {
+  edit rule = drafts[rule_above(drafts, statement)].rule
+  rule.groups.push(seat_words.read_group(statement))
+}
+
+fn set_batch_size(edit drafts: List<Draft>, statement: Statement) {
+  edit rule = drafts[rule_above(drafts, statement)].rule
+  size = statement.number(most: batch.max_size, unit: "passengers", example: 25)
+  if rule.batch_size is not none { fail statement.mistake("this rule already has a batch line") }
+  rule.batch_size = size
+}
+
+fn refuse_uncovered_seats(drafts: [Draft], parties: [Party]) {
+  passengers = parties.flat_map(party => party.seats)
+  for draft in drafts {
+    if passengers.first_where(seat => not draft.rule.covers(seat)) is some(seat) {
+      fail draft.heading.mistake("this rule has no group for {seat.name()}")
+    }
+  }
+}
