@@ -1,8 +1,8 @@
 // Builds a flight from the statements that describe it, and refuses one that makes no sense.
 
 import ./cabin { Seat }
+import ./floor_plan
 import ./party { Party }
-import ./pattern
 import ./rule { Rule }
 import ./rulebook
 import ./seat_words
@@ -60,47 +60,6 @@ pub spec fn follow_early_lines(parties: [Party], statements: [Statement], seats:
     }
 }
 
-fn with_keyword(statements: [Statement], keyword: Keyword) -> List<Statement> {
-  statements.filter(statement => statement.keyword == keyword)
-}
-
-// Returns the seats, and the number of aisles that every row has.
-fn read_cabin(statements: [Statement]) -> (List<Seat>, Int) {
-  claim if succeeds { cabin.has_no_repeats(result.0) }
-
-  var seats = List<Seat>(), rows_seen = Set<Int>(), aisle_count: Int? = none
-  for statement in with_keyword(statements, :rows) {
-    invariant cabin.has_no_repeats(seats) and every seat in seats { rows_seen.has(seat.row) }
-
-    [numbers, layout] = statement.words
-      else fail statement.mistake("expected rows and their layout, as in: rows 1-30 ABC|DEF")
-
-    rows = pattern.parse_rows(numbers) else fail statement.mistake(
-      "can't read {numbers}: expected rows from 1 to 999, as in 12 or 10-19"
-    )
-
-    for row in rows.first..=rows.last {
-      invariant cabin.has_no_repeats(seats) and every seat in seats { rows_seen.has(seat.row) }
-
-      if rows_seen.has(row) { fail statement.mistake("row {row} is already in the cabin") }
-      rows_seen.add(row)
-      seats.append(cabin.seats_in_row(row, layout) catch e { fail statement.mistake(e.message) })
-    }
-
-    if aisle_count is some(count) and count != layout.count("|") {
-      fail statement.mistake("every row needs the same number of aisles")
-    }
-
-    aisle_count = layout.count("|")
-  }
-
-  if seats.is_empty() {
-    fail Mistake { message: "the cabin has no seats: add a line such as: rows 1-30 ABC|DEF" }
-  }
-
-  (seats.sorted_by(seat => seat.row), aisle_count else panic("seats without a layout"))
-}
-
 // Returns the seats that the lines with this keyword name.
 fn seats_listed(statements: [Statement], keyword: Keyword, seats: [Seat]) -> Set<Seat> {
   claim if succeeds {
@@ -126,7 +85,7 @@ fn read_occupied(statements: [Statement], seats: [Seat]) -> Set<Seat> {
     every seat: Seat { result.has(seat) == is_occupied(statements, seats, seat) }
   }
 
-  if with_keyword(statements, :occupied).is_empty() {
+  if not statements.any(statement => statement.keyword is :occupied) {
     fail Mistake { message: "nobody is aboard: add a line such as: occupied all" }
   }
 
@@ -242,7 +201,7 @@ pub fn assemble(statements: [Statement]) -> Flight {
     result.rules.size > 0 and rulebook.all_cover(result.rules, result.parties)
   }
 
-  (seats, aisle_count) = read_cabin(statements)
+  (seats, aisle_count) = floor_plan.read(statements)
   parties = read_parties(statements, seats)
   rules = rulebook.read(statements, parties)
   Flight { seats, aisle_count, parties, rules }
