@@ -1,6 +1,7 @@
 // Splits input that has `flight` lines into its flights, and builds each as if it were alone.
 
 import ./flight { Flight }
+import ./manifest
 import ./statement { Mistake, Statement }
 
 const max_times = 9999
@@ -58,9 +59,9 @@ fn read_times(lines: [Statement]) -> Times {
 
 // Whether these lines alone say who is aboard, who travels together and who boards early.
 spec fn Entry.follows(self, lines: [Statement]) -> Bool {
-  flight.hold_everyone_once(@flight.parties, lines, @flight.seats)
-    and flight.follow_party_lines(@flight.parties, lines, @flight.seats)
-    and flight.follow_early_lines(@flight.parties, lines, @flight.seats)
+  manifest.hold_everyone_once(@flight.parties, lines, @flight.seats)
+    and manifest.follow_party_lines(@flight.parties, lines, @flight.seats)
+    and manifest.follow_early_lines(@flight.parties, lines, @flight.seats)
 }
 
 // `lines` are those between the flight's own `flight` line and the next.

@@ -8,6 +8,7 @@ import ./cost { Effort }
 import ./flight { Flight }
 import ./fraction { Fraction }
 import ./lines { blockages_in, disturbances_in, every_line }
+import ./manifest
 import ./odds
 import ./party { Party }
 import ./rule { Rule }

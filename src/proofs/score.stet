@@ -23,7 +23,7 @@ pub proof fn passes_keep_the_promises(statements: [Statement], today: Flight, sc
   }
 
   claim every seat in today.seats {
-    if flight.is_listed(statements, :early, seat) { score.passes().get(seat) == rule.early_group }
+    if manifest.is_listed(statements, :early, seat) { score.passes().get(seat) == rule.early_group }
   }
 
   if score_rules(today).find(score) is some(index) {
@@ -37,7 +37,7 @@ pub proof fn passes_keep_the_promises(statements: [Statement], today: Flight, sc
     }
 
     prove every seat in today.seats {
-      if flight.is_listed(statements, :early, seat) { is_in(today.parties, seat) }
+      if manifest.is_listed(statements, :early, seat) { is_in(today.parties, seat) }
     }
 
     prove every statement in statements {
@@ -56,7 +56,7 @@ pub proof fn passes_keep_the_promises(statements: [Statement], today: Flight, sc
 }
 
 proof fn has_one_party(parties: [Party], seat: Seat, one: Party, other: Party) {
-  require flight.times_in(parties, seat) <= 1
+  require manifest.times_in(parties, seat) <= 1
   require parties.has(one), parties.has(other), one.seats.has(seat), other.seats.has(seat)
   claim one == other
 }
@@ -69,7 +69,7 @@ proof fn pass_is_partys(
   party: Party,
 ) {
   require rule.sorts_into(parties, groups), are_passes_for(passes, groups), parties.has(party)
-  require every seat: Seat { flight.times_in(parties, seat) <= 1 }
+  require every seat: Seat { manifest.times_in(parties, seat) <= 1 }
   claim every seat in party.seats { passes.get(seat) == rule.number_of(parties, party) }
 
   rule.numbers_follow_the_groups(parties, rule.groups.size + 2)
