@@ -62,7 +62,7 @@ pub fn read(statements: [Statement], seats: [Seat]) -> List<Party> {
 
   occupied = read_occupied(statements, seats)
   unmarked = form_parties(statements, seats, occupied)
-  early = read_early(statements, seats, occupied)
+  early = seats_listed(statements, :early, seats, occupied)
   parties = unmarked.map(party => {
     Party(party.seats, needs_early_boarding: party.seats.any(seat => early.has(seat)))
   })
@@ -78,12 +78,22 @@ pub fn read(statements: [Statement], seats: [Seat]) -> List<Party> {
   parties.sorted_by(seating_key)
 }
 
-// Returns the seats that the lines with this keyword name.
-fn seats_listed(statements: [Statement], keyword: Keyword, seats: [Seat]) -> Set<Seat> {
+// Returns the seats that the lines with this keyword name. If those lines name passengers, and not
+// just seats, pass the seats that are `occupied`.
+fn seats_listed(
+  statements: [Statement],
+  keyword: Keyword,
+  seats: [Seat],
+  occupied: read Set<Seat>? = none,
+) -> Set<Seat> {
   claim if succeeds {
     every seat: Seat {
       result.has(seat) == (seats.has(seat) and is_listed(statements, keyword, seat))
     }
+  }
+
+  claim if succeeds and occupied is some(taken) {
+    every seat in result { taken.has(seat) }
   }
 
   var listed = Set<Seat>()
@@ -92,7 +102,14 @@ fn seats_listed(statements: [Statement], keyword: Keyword, seats: [Seat]) -> Set
       listed.has(seat) == (seats.has(seat) and is_listed(statements[..at], keyword, seat))
     }
 
-    if statement.keyword == keyword { listed.extend(seat_words.read_seats(statement, seats)) }
+    if statement.keyword != keyword { continue }
+    named = if occupied is some(taken) {
+      seat_words.read_passengers(statement, seats, taken)
+    } else {
+      seat_words.read_seats(statement, seats)
+    }
+
+    listed.extend(named)
   }
 
   listed
@@ -108,27 +125,6 @@ fn read_occupied(statements: [Statement], seats: [Seat]) -> Set<Seat> {
   }
 
   seats_listed(statements, :occupied, seats).difference(seats_listed(statements, :empty, seats))
-}
-
-fn read_early(statements: [Statement], seats: [Seat], occupied: Set<Seat>) -> Set<Seat> {
-  claim if succeeds {
-    every seat in seats { result.has(seat) == is_listed(statements, :early, seat) }
-  }
-
-  claim if succeeds {
-    every seat in result { occupied.has(seat) }
-  }
-
-  var early = Set<Seat>()
-  for at, statement in statements {
-    invariant every seat in seats { early.has(seat) == is_listed(statements[..at], :early, seat) }
-
-    if statement.keyword is :early {
-      early.extend(seat_words.read_passengers(statement, seats, occupied))
-    }
-  }
-
-  early
 }
 
 // Makes a party for each `party` line, and one for each passenger who is left.
