@@ -10,7 +10,7 @@ import ./flight { Flight }
 import ./odds
 import ./overall
 import ./report
-import ./schedule { Entry }
+import ./schedule { ScheduledFlight }
 import ./score { Rating, Score }
 import ./statement { Mistake, Statement }
 
@@ -56,11 +56,11 @@ fn warn_of_no_odds(rating: Rating) {
   io.print_error("standup: the odds weren't counted for {report.title(rating)}")
 }
 
-fn print_flight(today: Flight, options: Options) -> Exit {
+fn print_flight(flight: Flight, options: Options) -> Exit {
   // The report is given the scores of this flight, and the odds of the same groups.
-  claim before report.comparison(compared, _) { score.are_for(compared, today) }
+  claim before report.comparison(compared, _) { score.are_for(compared, flight) }
   claim before report.seat_map(shown, drawn) {
-    shown == today and any rule in today.rules { drawn.is_for(rule, today.parties) }
+    shown == flight and any rule in flight.rules { drawn.is_for(rule, flight.parties) }
   }
 
   claim before odds.of_boarding(_, effort) { effort == options.effort }
@@ -70,17 +70,17 @@ fn print_flight(today: Flight, options: Options) -> Exit {
 
   claim before report.heading(named) {
     if not options.summary and last odds.of_boarding(groups, _) returned _ {
-      any rule in today.rules { Score { groups, rating: named }.is_for(rule, today.parties) }
+      any rule in flight.rules { Score { groups, rating: named }.is_for(rule, flight.parties) }
     }
   }
 
-  scores = score.score_rules(today)
+  scores = score.score_rules(flight)
   style = options.style()
-  io.write_stdout("{report.overview(today)}\n")
+  io.write_stdout("{report.overview(flight)}\n")
   var exit = Exit.success
   for scored in scores {
     var sections = List<Text>()
-    if options.groups { sections.push(report.seat_map(today, scored)) }
+    if options.groups { sections.push(report.seat_map(flight, scored)) }
     if not options.summary {
       sections.push(
         report.odds_table(odds.of_boarding(scored.groups, options.effort), style) catch tangle {
@@ -101,34 +101,34 @@ fn print_flight(today: Flight, options: Options) -> Exit {
   exit
 }
 
-fn print_schedule(entries: [Entry], options: Options) -> Exit {
+fn print_schedule(scheduled_flights: [ScheduledFlight], options: Options) -> Exit {
   // Both tables are given every flight's own numbers, and their weighted means.
   claim before report.flight_table(listed, means, _) {
-    overall.are_for(listed, entries) and overall.are_means(means, listed)
+    overall.are_for(listed, scheduled_flights) and overall.are_means(means, listed)
   }
 
   claim before report.schedule_comparison(listed, means, _) {
-    overall.are_for(listed, entries) and overall.are_means(means, listed)
+    overall.are_for(listed, scheduled_flights) and overall.are_means(means, listed)
   }
 
   claim before overall.odds_of(counted, _, effort) {
-    counted == entries and effort == options.effort
+    counted == scheduled_flights and effort == options.effort
   }
 
   claim before report.odds_table(shown, _) {
     last overall.odds_of(_, _, _) returned counted and shown == counted
   }
 
-  flights = entries.map(overall.rate)
-  ratings = overall.ratings(flights)
+  rated_flights = scheduled_flights.map(overall.rate)
+  ratings = overall.ratings(rated_flights)
   style = options.style()
-  io.write_stdout("{report.schedule_overview(flights)}\n")
-  io.write_stdout("{report.flight_table(flights, ratings, style)}\n")
+  io.write_stdout("{report.schedule_overview(rated_flights)}\n")
+  io.write_stdout("{report.flight_table(rated_flights, ratings, style)}\n")
   var exit = Exit.success
   if not options.summary {
-    for rule, rating in ratings {
+    for rule_index, rating in ratings {
       section = report.odds_table(
-        overall.odds_of(entries, rule, options.effort),
+        overall.odds_of(scheduled_flights, rule_index, options.effort),
         style,
       ) catch tangled {
         warn_of_no_odds(rating)
@@ -140,7 +140,7 @@ fn print_schedule(entries: [Entry], options: Options) -> Exit {
     }
   }
 
-  io.write_stdout(report.schedule_comparison(flights, ratings, style))
+  io.write_stdout(report.schedule_comparison(rated_flights, ratings, style))
   exit
 }
 
@@ -150,15 +150,16 @@ fn run(options: Options) -> Exit {
   // The flight that is reported is the one that was read, or the one that --flight names.
   claim before print_flight(shown, _) {
     if options.flight is some(name) {
-      last schedule.read(_) returned entries
-        and any entry in entries { entry.name == name and entry.flight == shown }
+      last schedule.read(_) returned scheduled_flights and any scheduled in scheduled_flights {
+        scheduled.name == name and scheduled.flight == shown
+      }
     } else {
-      last flight.assemble(_) returned assembled and shown == assembled
+      last flight.assemble(_) returned single and shown == single
     }
   }
 
   claim before print_schedule(shown, _) {
-    last schedule.read(_) returned entries and shown == entries
+    last schedule.read(_) returned scheduled_flights and shown == scheduled_flights
   }
 
   files = read_files(options.files)
@@ -168,14 +169,15 @@ fn run(options: Options) -> Exit {
       fail line.lacks_flight()
     }
 
-    today = flight.assemble(statements)
+    assembled = flight.assemble(statements)
     if options.flight is some(name) { fail no_flight_named(name) }
-    return print_flight(today, options)
+    return print_flight(assembled, options)
   }
 
-  entries = schedule.read(files)
+  scheduled_flights = schedule.read(files)
   if options.flight is some(name) {
-    chosen = entries.first_where(entry => entry.name == name) else fail no_flight_named(name)
+    chosen = scheduled_flights.first_where(scheduled => scheduled.name == name)
+      else fail no_flight_named(name)
     return print_flight(chosen.flight, options)
   }
 
@@ -183,7 +185,7 @@ fn run(options: Options) -> Exit {
     fail BadOption { message: "on a schedule, --groups needs --flight NAME" }
   }
 
-  print_schedule(entries, options)
+  print_schedule(scheduled_flights, options)
 }
 
 fn main() -> u8 {

@@ -159,17 +159,17 @@ fn Odds.add_scaled(edit self, other: Odds, scale: Nat) {
 }
 
 // One flight's odds, and how many departures have them.
-pub data Departures { times: Size, odds: Odds }
+pub data WeightedOdds { times: Size, odds: Odds }
 
 // The chance of this many disturbances times the departures, when that's written over `common`.
-spec fn Departures.weight_over(self, disturbances: Int, common: Int) -> Int {
+spec fn WeightedOdds.weight_over(self, disturbances: Int, common: Int) -> Int {
   whole = @odds.whole_weight()
   if whole > 0 { @times * @odds.weight(disturbances) * (common / whole) } else { 0 }
 }
 
-spec fn Odds.is_mix_over(self, flights: [Departures], common: Int) -> Bool {
-  flights.all(flight => flight.odds.divides(common)) and every count: Int {
-    @weight(count) == flights.sum(flight => flight.weight_over(count, common))
+spec fn Odds.is_mix_over(self, parts: [WeightedOdds], common: Int) -> Bool {
+  parts.all(weighted => weighted.odds.divides(common)) and every count: Int {
+    @weight(count) == parts.sum(weighted => weighted.weight_over(count, common))
   }
 }
 
@@ -178,22 +178,22 @@ spec fn Odds.divides(self, common: Int) -> Bool {
 }
 
 // Whether each chance is in proportion to the sum of the flights' own, times their departures.
-pub spec fn Odds.is_mix_of(self, flights: [Departures]) -> Bool {
-  any common: Nat { common.value() > 0 and @is_mix_over(flights, common.value()) }
+pub spec fn Odds.is_mix_of(self, parts: [WeightedOdds]) -> Bool {
+  any common: Nat { common.value() > 0 and @is_mix_over(parts, common.value()) }
 }
 
 // Returns the odds of one departure, drawn at random from all of these.
-pub fn of_any(flights: [Departures]) -> Odds {
-  claim result.is_mix_of(flights)
+pub fn of_any(parts: [WeightedOdds]) -> Odds {
+  claim result.is_mix_of(parts)
 
   // Each departure is scaled to the same whole weight, so that all are equally likely.
-  common = fraction.common_multiple(flights.map(flight => flight.odds.total()))
+  common = fraction.common_multiple(parts.map(weighted => weighted.odds.total()))
   var mixed = Odds { weights: [] }
-  for at, flight in flights {
-    invariant mixed.is_mix_over(flights[..at], common.value())
+  for at, weighted in parts {
+    invariant mixed.is_mix_over(parts[..at], common.value())
 
-    scale = fraction.without_factor(common, flight.odds.total()).mul(nat(flight.times))
-    mixed.add_scaled(flight.odds, scale)
+    scale = fraction.without_factor(common, weighted.odds.total()).mul(nat(weighted.times))
+    mixed.add_scaled(weighted.odds, scale)
   }
 
   mixed

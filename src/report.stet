@@ -5,7 +5,7 @@ import unicode
 import ./flight { Flight }
 import ./fraction { Fraction }
 import ./odds { Odds, TooTangled }
-import ./overall { Rated }
+import ./overall { RatedFlight }
 import ./score { Rating, Score }
 
 pub type Style = rounded | exact
@@ -120,12 +120,12 @@ fn rule_table(ratings: [Rating], last_heading: Str, notes: [Text], style: Style)
   var rows: List<List<Text>> = [
     ["Rule", "Expected disturbances", "Expected blockages", last_heading],
   ]
-  for rule, rating in ratings {
+  for rule_index, rating in ratings {
     rows.push([
       title(rating),
       style.average(rating.disturbances),
       style.average(rating.blockages),
-      notes[rule],
+      notes[rule_index],
     ])
   }
 
@@ -139,34 +139,37 @@ pub fn comparison(scores: [Score], style: Style) -> Text {
   rule_table(scores.map(scored => scored.rating), "Group sizes", scores.map(group_sizes), style)
 }
 
-pub fn schedule_overview(flights: [Rated]) -> Text {
-  departures = flights.sum(flight => flight.times).with_noun("departure", "departures")
-  "{flights.size.with_noun("flight", "flights")}, {departures}\n"
+pub fn schedule_overview(rated_flights: [RatedFlight]) -> Text {
+  departures = rated_flights.sum(rated => rated.times).with_noun("departure", "departures")
+  "{rated_flights.size.with_noun("flight", "flights")}, {departures}\n"
 }
 
 // `ratings` are those over the whole schedule.
-pub fn flight_table(flights: [Rated], ratings: [Rating], style: Style) -> Text {
-  claim before Rated.could_save(_, rule) { rule == score.first_best(ratings) }
+pub fn flight_table(rated_flights: [RatedFlight], ratings: [Rating], style: Style) -> Text {
+  claim before RatedFlight.could_save(_, rule_index) { rule_index == score.first_best(ratings) }
 
   chosen = score.first_best(ratings)
   var rows: List<List<Text>> = [["Flight", "Times", "Passengers", "Could save", "Best rule"]]
-  for flight in flights {
+  for rated in rated_flights {
     rows.push([
-      flight.name,
-      "{flight.times}",
-      "{flight.passengers}",
-      style.average(flight.could_save(chosen)),
-      titles(score.best(flight.ratings)),
+      rated.name,
+      "{rated.times}",
+      "{rated.passengers}",
+      style.average(rated.could_save(chosen)),
+      titles(score.best(rated.ratings)),
     ])
   }
 
   unicode.format_table(rows, [:left, :right, :right, :right])
 }
 
-pub fn schedule_comparison(flights: [Rated], ratings: [Rating], style: Style) -> Text {
+pub fn schedule_comparison(rated_flights: [RatedFlight], ratings: [Rating], style: Style) -> Text {
   claim rule_table called
   claim before rule_table(compared, _, _, _) { compared == ratings }
 
-  worst = List.filled_by(ratings.size, rule => flights[overall.worst_flight(flights, rule)].name)
+  worst = List.filled_by(
+    ratings.size,
+    rule_index => rated_flights[overall.worst_flight(rated_flights, rule_index)].name,
+  )
   rule_table(ratings, "Worst flight", worst, style)
 }

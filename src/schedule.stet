@@ -9,7 +9,7 @@ const max_times = 9999
 pub type Times = Int where 1 <= it <= max_times
 
 // One of a schedule's flights, which departs `times` times.
-pub data Entry { name: Text, times: Times, flight: Flight }
+pub data ScheduledFlight { name: Text, times: Times, flight: Flight }
 
 fn starts_flight(statement: Statement) -> Bool { statement.keyword is :flight }
 
@@ -58,14 +58,19 @@ fn read_times(lines: [Statement]) -> Times {
 }
 
 // Whether these lines alone say who is aboard, who travels together and who boards early.
-spec fn Entry.follows(self, lines: [Statement]) -> Bool {
+spec fn ScheduledFlight.follows(self, lines: [Statement]) -> Bool {
   manifest.hold_everyone_once(@flight.parties, lines, @flight.seats)
     and manifest.follow_party_lines(@flight.parties, lines, @flight.seats)
     and manifest.follow_early_lines(@flight.parties, lines, @flight.seats)
 }
 
 // `lines` are those between the flight's own `flight` line and the next.
-fn read_entry(name: Str, lines: [Statement], cabin: [Statement], rules: [Statement]) -> Entry {
+fn read_flight(
+  name: Str,
+  lines: [Statement],
+  cabin: [Statement],
+  rules: [Statement],
+) -> ScheduledFlight {
   proved require cabin.all(statement => statement.keyword is :rows), rules.all(is_about_rules)
   claim if succeeds { result.follows(lines) }
 
@@ -79,7 +84,7 @@ fn read_entry(name: Str, lines: [Statement], cabin: [Statement], rules: [Stateme
     fail Mistake { message: "{e.message} (flight {name})" }
   }
 
-  Entry { name, times, flight: assembled }
+  ScheduledFlight { name, times, flight: assembled }
 }
 
 // The lines below each of a file's `flight` lines, as far as the next.
@@ -87,12 +92,13 @@ spec fn lines_by_flight(file: [Statement]) -> [[Statement]] {
   file.split_where(statement => statement.keyword is :flight)[1..]
 }
 
-spec fn follow_in_turn(entries: [Entry], sections: [[Statement]]) -> Bool {
-  entries.size == sections.size and every at, entry in entries { entry.follows(sections[at]) }
+spec fn follow_in_turn(scheduled_flights: [ScheduledFlight], sections: [[Statement]]) -> Bool {
+  scheduled_flights.size == sections.size
+    and every at, scheduled in scheduled_flights { scheduled.follows(sections[at]) }
 }
 
 // Returns the flights in the order that they're given. Each has all of the rules.
-pub fn read(files: [List<Statement>]) -> List<Entry> {
+pub fn read(files: [List<Statement>]) -> List<ScheduledFlight> {
   // Every flight is there, and nothing about its passengers comes from another's lines.
   claim if succeeds { follow_in_turn(result, files.flat_map(lines_by_flight)) }
 
@@ -104,23 +110,26 @@ pub fn read(files: [List<Statement>]) -> List<Entry> {
     shared_cabin(file[..file.find_where(starts_flight) else file.size], file.any(starts_flight))
   })
 
-  var entries = List<Entry>(), names = Set<Text>()
+  var scheduled_flights = List<ScheduledFlight>(), names = Set<Text>()
   for at, file in files {
-    invariant follow_in_turn(entries, files[..at].flat_map(lines_by_flight))
+    invariant follow_in_turn(scheduled_flights, files[..at].flat_map(lines_by_flight))
 
     sections = file.split_where(starts_flight)[1..]
     headings = file.filter(starts_flight)
     prove sections == lines_by_flight(file)
     prove sections.size == headings.size
     for index, heading in headings {
-      invariant follow_in_turn(entries, files[..at].flat_map(lines_by_flight) + sections[..index])
+      invariant follow_in_turn(
+        scheduled_flights,
+        files[..at].flat_map(lines_by_flight) + sections[..index],
+      )
 
       name = heading.name()
       if names.has(name) { fail heading.mistake("another flight is named {name}") }
       names.add(name)
-      entries.push(read_entry(name, sections[index], cabins[at], rules))
+      scheduled_flights.push(read_flight(name, sections[index], cabins[at], rules))
     }
   }
 
-  entries
+  scheduled_flights
 }

@@ -2,44 +2,45 @@ import random
 import ./fixtures { flight_in, statements_in }
 
 // Reads files named a, b and c, whose lines are separated by semicolons.
-fn entries_in(files: [Str]) -> List<Entry> {
+fn schedule_in(files: [Str]) -> List<ScheduledFlight> {
   read(List.filled_by(files.size, at => statements_in(files[at], file: "abc"[at..at + 1])))
 }
 
 fn mistake_in(files: [Str]) -> Text {
-  _ = entries_in(files) catch e { return e.message }
+  _ = schedule_in(files) catch e { return e.message }
   "no mistake"
 }
 
 const any_order = "rule r; group all"
 
 test "flights keep their order, names and departures" {
-  entries = entries_in([
+  scheduled_flights = schedule_in([
     "rows 1 A|B; flight XY \t 9 # late; times 9999; occupied all; flight B; occupied all",
     any_order,
     "flight b; rows 1 A|B; occupied all; times 1",
   ])
 
-  expect entries.map(entry => "{entry.name}: {entry.times}") == ["XY 9: 9999", "B: 1", "b: 1"]
+  expect scheduled_flights.map(scheduled => "{scheduled.name}: {scheduled.times}")
+    == ["XY 9: 9999", "B: 1", "b: 1"]
 }
 
 test "no party, early boarder or empty seat carries over to another flight" {
   cabin = "rows 1-2 AB|C"
   bookings: List<Text> = ["", "party 1AB", "party 1B 2C", "early 1B", "empty 1B", "empty 2C"]
   (first, second) = ("occupied all; {each(bookings)}", "{each(bookings)}; occupied 1 2C")
-  entries = entries_in(["{cabin}; flight X; {first}; flight Y; {second}; {any_order}"])
-  expect entries.map(entry => entry.flight)
+  scheduled_flights = schedule_in(["{cabin}; flight X; {first}; flight Y; {second}; {any_order}"])
+  expect scheduled_flights.map(scheduled => scheduled.flight)
     == [flight_in("{cabin}; {first}; {any_order}"), flight_in("{cabin}; {second}; {any_order}")]
 }
 
 test "a flight has its own rows, or else those at the top of its own file" {
-  entries = entries_in([
+  scheduled_flights = schedule_in([
     "rows 1 A|B; {any_order}; rows 2 A|C; flight W; rows 1 D|E|F; occupied all; flight X; occupied all",
     "rows 7 G|H; flight Y; occupied all",
   ])
 
   cabins: List<Text> = ["rows 1 D|E|F", "rows 1 A|B; rows 2 A|C", "rows 7 G|H"]
-  expect entries.map(entry => entry.flight)
+  expect scheduled_flights.map(scheduled => scheduled.flight)
     == cabins.map(cabin => flight_in("{cabin}; occupied all; {any_order}"))
 
   expect mistake_in(["rows 1 A|B; flight X; occupied all; {any_order}", "flight Y; occupied all"])
@@ -53,11 +54,11 @@ test "a flight's rows are refused below any line about its passengers" {
 }
 
 test "any other line may stand above a flight's rows, and so may another flight's passengers" {
-  entries = entries_in([
+  scheduled_flights = schedule_in([
     "{one_flight}; flight Y; times 2; rows 1 C|D; rule r; batch 9; group all; rows 2 E|F; occupied all",
   ])
 
-  expect entries[1].flight
+  expect scheduled_flights[1].flight
     == flight_in("rows 1 C|D; rows 2 E|F; occupied all; {any_order}; batch 9")
 }
 
@@ -94,15 +95,15 @@ test "pasting one schedule's file below another's changes no flight, or is refus
   for _ in 0..300 {
     upper = any_file(edit rng, 1, upper_has_cabin)
     lower = any_file(edit rng, 2, lower_has_cabin)
-    apart = entries_in([upper, lower, any_order]) catch _ { continue }
+    apart = schedule_in([upper, lower, any_order]) catch _ { continue }
     compared += 1
-    pasted = entries_in(["{upper}; {lower}", any_order]) catch _ {
+    pasted = schedule_in(["{upper}; {lower}", any_order]) catch _ {
       expect lower_has_cabin
       continue
     }
 
-    expect pasted.map(entry => entry.flight.seats.size)
-      == apart.map(entry => entry.flight.seats.size)
+    expect pasted.map(scheduled => scheduled.flight.seats.size)
+      == apart.map(scheduled => scheduled.flight.seats.size)
     expect pasted == apart
   }
 
@@ -110,26 +111,26 @@ test "pasting one schedule's file below another's changes no flight, or is refus
 }
 
 test "every flight has every rule, wherever it stands" {
-  entries = entries_in([
+  scheduled_flights = schedule_in([
     "rows 1 A|B; rule p; group A; flight X; group B; occupied all; flight Y; rule q; occupied all; group all",
     any_order,
   ])
 
   expected =
     flight_in("rows 1 A|B; occupied all; rule p; group A; group B; rule q; group all; {any_order}")
-  expect entries.map(entry => entry.flight) == [expected, expected]
+  expect scheduled_flights.map(scheduled => scheduled.flight) == [expected, expected]
   expect mistake_in([any_order, "rows 1 A|B; flight X; occupied all; group A"])
     == "b:4: a group has to follow a rule (flight X)"
 }
 
 test "a batch line is its rule's on every flight, even below a flight line" {
-  entries = entries_in([
+  scheduled_flights = schedule_in([
     "rows 1 A|B; rule p; batch 2; group all; rule q; flight X; occupied all; batch 1; flight Y; group all; occupied all",
   ])
 
   expected =
     flight_in("rows 1 A|B; occupied all; rule p; batch 2; group all; rule q; batch 1; group all")
-  expect entries.map(entry => entry.flight) == [expected, expected]
+  expect scheduled_flights.map(scheduled => scheduled.flight) == [expected, expected]
   expect mistake_in([any_order, "rows 1 A|B; flight X; occupied all; batch 1"])
     == "b:4: a batch has to follow a rule (flight X)"
 }
