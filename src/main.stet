@@ -11,7 +11,7 @@ import ./odds
 import ./overall
 import ./report
 import ./schedule { ScheduledFlight }
-import ./score { Rating, Score }
+import ./score { Rating, Boarding }
 import ./statement { Mistake, Statement }
 
 // Compares boarding rules by how many seated passengers have to get up.
@@ -57,7 +57,7 @@ fn warn_of_no_odds(rating: Rating) {
 }
 
 fn print_flight(flight: Flight, options: Options) -> Exit {
-  // The report is given the scores of this flight, and the odds of the same groups.
+  // The report is given the boardings of this flight, and the odds of the same groups.
   claim before report.comparison(compared, _) { score.are_for(compared, flight) }
   claim before report.seat_map(shown, drawn) {
     shown == flight and any rule in flight.rules { drawn.is_for(rule, flight.parties) }
@@ -70,21 +70,23 @@ fn print_flight(flight: Flight, options: Options) -> Exit {
 
   claim before report.heading(named) {
     if not options.summary and last odds.of_boarding(groups, _) returned _ {
-      any rule in flight.rules { Score { groups, rating: named }.is_for(rule, flight.parties) }
+      any rule in flight.rules {
+        Boarding { groups, rating: named }.is_for(rule, flight.parties)
+      }
     }
   }
 
-  scores = score.score_rules(flight)
+  boardings = score.try_rules(flight)
   style = options.style()
   io.write_stdout("{report.overview(flight)}\n")
   var exit = Exit.success
-  for scored in scores {
+  for boarding in boardings {
     var sections = List<Text>()
-    if options.groups { sections.push(report.seat_map(flight, scored)) }
+    if options.groups { sections.push(report.seat_map(flight, boarding)) }
     if not options.summary {
       sections.push(
-        report.odds_table(odds.of_boarding(scored.groups, options.effort), style) catch tangle {
-          warn_of_no_odds(scored.rating)
+        report.odds_table(odds.of_boarding(boarding.groups, options.effort), style) catch tangle {
+          warn_of_no_odds(boarding.rating)
           exit = :odds_missing
           report.no_odds(tangle)
         }
@@ -92,12 +94,12 @@ fn print_flight(flight: Flight, options: Options) -> Exit {
     }
 
     if not sections.is_empty() {
-      io.write_stdout("{report.heading(scored.rating)}{sections.join("\n")}\n")
+      io.write_stdout("{report.heading(boarding.rating)}{sections.join("\n")}\n")
     }
   }
 
   // This comes last, so that it's still on the screen after the long tables.
-  io.write_stdout(report.comparison(scores, style))
+  io.write_stdout(report.comparison(boardings, style))
   exit
 }
 

@@ -4,7 +4,7 @@ import ./cost { Effort }
 import ./fraction { Fraction, Term }
 import ./odds { WeightedOdds, Odds, TooTangled }
 import ./schedule { ScheduledFlight, Times }
-import ./score { Rating, Score }
+import ./score { Rating, Boarding }
 
 // A flight, and how each rule does on it. The groups aren't kept, since every rule would hold its
 // own copy of every passenger in the schedule.
@@ -12,8 +12,9 @@ pub data RatedFlight { name: Text, times: Times, passengers: Int, ratings: List<
 
 // Whether the flight has the numbers that it would have alone.
 pub spec fn RatedFlight.is_for(self, scheduled: ScheduledFlight) -> Bool {
-  @name == scheduled.name and @times == scheduled.times and any scores: [Score] {
-    score.are_for(scores, scheduled.flight) and @ratings == scores.map(scored => scored.rating)
+  @name == scheduled.name and @times == scheduled.times and any boardings: [Boarding] {
+    score.are_for(boardings, scheduled.flight)
+      and @ratings == boardings.map(boarding => boarding.rating)
   }
 }
 
@@ -29,7 +30,7 @@ pub fn rate(scheduled: ScheduledFlight) -> RatedFlight {
     name: scheduled.name,
     times: scheduled.times,
     passengers: scheduled.flight.passenger_count(),
-    ratings: score.score_rules(scheduled.flight).map(scored => scored.rating),
+    ratings: score.try_rules(scheduled.flight).map(boarding => boarding.rating),
   }
 }
 

@@ -6,7 +6,7 @@ import ./flight { Flight }
 import ./fraction { Fraction }
 import ./odds { Odds, TooTangled }
 import ./overall { RatedFlight }
-import ./score { Rating, Score }
+import ./score { Rating, Boarding }
 
 pub type Style = rounded | exact
 
@@ -38,8 +38,8 @@ pub fn overview(flight: Flight) -> Text {
 pub fn heading(rating: Rating) -> Text { "Rule: {title(rating)}\n" }
 
 // Draws the cabin with the group number on each passenger's boarding pass.
-pub fn seat_map(flight: Flight, score: Score) -> Text {
-  passes = score.passes()
+pub fn seat_map(flight: Flight, boarding: Boarding) -> Text {
+  passes = boarding.passes()
   var text = "Group of each seat (0 boards early, - is empty):\n"
   for row in flight.seats.chunks_by(seat => seat.row) {
     text += "{row[0].row}".pad_start(3) + " "
@@ -99,8 +99,8 @@ pub fn no_odds(tangle: TooTangled, flight_name: Str? = none) -> Text {
 
 // Lists the passengers in each of the rule's own groups or batches, which come after the early
 // boarders.
-fn group_sizes(score: Score) -> Text {
-  own_groups = score.groups[1..score.groups.size - 1]
+fn group_sizes(boarding: Boarding) -> Text {
+  own_groups = boarding.groups[1..boarding.groups.size - 1]
   own_groups.map(group => "{group.sum(party => party.seats.size)}").join(" ")
 }
 
@@ -132,11 +132,18 @@ fn rule_table(ratings: [Rating], last_heading: Str, notes: [Text], style: Style)
   "{unicode.format_table(rows, [:left, :right, :right])}\n{verdict(score.best(ratings))}"
 }
 
-pub fn comparison(scores: [Score], style: Style) -> Text {
+pub fn comparison(boardings: [Boarding], style: Style) -> Text {
   claim rule_table called
-  claim before rule_table(compared, _, _, _) { compared == scores.map(scored => scored.rating) }
+  claim before rule_table(compared, _, _, _) {
+    compared == boardings.map(boarding => boarding.rating)
+  }
 
-  rule_table(scores.map(scored => scored.rating), "Group sizes", scores.map(group_sizes), style)
+  rule_table(
+    boardings.map(boarding => boarding.rating),
+    "Group sizes",
+    boardings.map(group_sizes),
+    style,
+  )
 }
 
 pub fn schedule_overview(rated_flights: [RatedFlight]) -> Text {

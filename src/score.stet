@@ -5,7 +5,7 @@ part proofs/score
 import ./averages
 import ./cabin { Seat }
 import ./cost { Effort }
-import ./flight { Flight }
+import ./flight { Flight, assemble }
 import ./fraction { Fraction }
 import ./lines { blockages_in, disturbances_in, every_line }
 import ./manifest
@@ -17,11 +17,12 @@ import ./statement { Statement }
 // A rule's name and its expected values, which are all that it's ranked by.
 pub data Rating { name: Text, disturbances: Fraction, blockages: Fraction }
 
-// `groups` holds the parties by group number.
-pub data Score { groups: List<List<Party>>, rating: Rating }
+// How one flight boards under one rule. `groups` holds the parties by group number.
+pub data Boarding { groups: List<List<Party>>, rating: Rating }
 
-// Whether the score has this rule's name and groups, and the means over every line of those groups.
-pub spec fn Score.is_for(self, rule: Rule, parties: [Party]) -> Bool {
+// Whether the boarding has this rule's name and groups, and the means over every line of those
+// groups.
+pub spec fn Boarding.is_for(self, rule: Rule, parties: [Party]) -> Bool {
   possible = every_line(@groups)
   @rating.name == rule.name
     and rule.sorts_into(parties, @groups)
@@ -29,15 +30,15 @@ pub spec fn Score.is_for(self, rule: Rule, parties: [Party]) -> Bool {
     and @rating.blockages.is_ratio(possible.sum(blockages_in), possible.size)
 }
 
-pub spec fn are_for(scores: [Score], flight: Flight) -> Bool {
-  scores.size == flight.rules.size
-    and every index, score in scores { score.is_for(flight.rules[index], flight.parties) }
+pub spec fn are_for(boardings: [Boarding], flight: Flight) -> Bool {
+  boardings.size == flight.rules.size
+    and every index, boarding in boardings { boarding.is_for(flight.rules[index], flight.parties) }
 }
 
-pub fn score_rules(flight: Flight) -> List<Score> {
+pub fn try_rules(flight: Flight) -> List<Boarding> {
   claim are_for(result, flight)
-  claim every score in result {
-    if party.are_out_of_the_way(score.groups) { score.rating.disturbances.is_ratio(0, 1) }
+  claim every boarding in result {
+    if party.are_out_of_the_way(boarding.groups) { boarding.rating.disturbances.is_ratio(0, 1) }
   }
 
   flight.rules.map(rule => {
@@ -48,7 +49,7 @@ pub fn score_rules(flight: Flight) -> List<Score> {
       blockages: averages.blockages(groups),
     }
 
-    Score { groups, rating }
+    Boarding { groups, rating }
   })
 }
 
@@ -67,7 +68,7 @@ spec fn are_passes_for(passes: Map<Seat, Int>, groups: [List<Party>]) -> Bool {
 }
 
 // Returns the group number on each passenger's boarding pass.
-pub fn Score.passes(self) -> Map<Seat, Int> {
+pub fn Boarding.passes(self) -> Map<Seat, Int> {
   claim are_passes_for(result, @groups)
 
   var passes = Map<Seat, Int>()

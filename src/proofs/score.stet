@@ -1,4 +1,4 @@
-// The spec's promises, followed from the input to the scores.
+// The spec's promises, followed from the input to the boardings.
 
 part of score
 
@@ -14,40 +14,42 @@ spec fn share_a_number(passes: Map<Seat, Int>, seats: [Seat], statement: Stateme
 
 // From the input's lines to the boarding passes: under every rule, the seats on one `party` line
 // all get the same number, and a seat on an `early` line gets the number that boards first.
-pub proof fn passes_keep_the_promises(statements: [Statement], today: Flight, score: Score) {
-  require flight.assemble(statements) returns assembled and assembled == today
-  require score_rules(today).has(score)
+pub proof fn passes_keep_the_promises(statements: [Statement], flight: Flight, boarding: Boarding) {
+  require assemble(statements) returns assembled and assembled == flight
+  require try_rules(flight).has(boarding)
 
   claim every statement in statements {
-    if statement.keyword is :party { share_a_number(score.passes(), today.seats, statement) }
+    if statement.keyword is :party { share_a_number(boarding.passes(), flight.seats, statement) }
   }
 
-  claim every seat in today.seats {
-    if manifest.is_listed(statements, :early, seat) { score.passes().get(seat) == rule.early_group }
+  claim every seat in flight.seats {
+    if manifest.is_listed(statements, :early, seat) {
+      boarding.passes().get(seat) == rule.early_group
+    }
   }
 
-  if score_rules(today).find(score) is some(index) {
-    chosen = today.rules[index]
-    prove every party in today.parties {
+  if try_rules(flight).find(boarding) is some(index) {
+    chosen = flight.rules[index]
+    prove every party in flight.parties {
       every seat in party.seats {
-        score.passes().get(seat) == chosen.number_of(today.parties, party)
+        boarding.passes().get(seat) == chosen.number_of(flight.parties, party)
       }
     } by {
-      pass_is_partys(chosen, today.parties, score.groups, score.passes(), party)
+      pass_is_partys(chosen, flight.parties, boarding.groups, boarding.passes(), party)
     }
 
-    prove every seat in today.seats {
-      if manifest.is_listed(statements, :early, seat) { is_in(today.parties, seat) }
+    prove every seat in flight.seats {
+      if manifest.is_listed(statements, :early, seat) { is_in(flight.parties, seat) }
     }
 
     prove every statement in statements {
-      if statement.keyword is :party { share_a_number(score.passes(), today.seats, statement) }
+      if statement.keyword is :party { share_a_number(boarding.passes(), flight.seats, statement) }
     } by {
-      named = today.seats.filter(seat => statement.names(seat))
-      if today.parties.first_where(party => party.seats == named) is some(party) {
-        prove every seat in today.seats {
+      named = flight.seats.filter(seat => statement.names(seat))
+      if flight.parties.first_where(party => party.seats == named) is some(party) {
+        prove every seat in flight.seats {
           if statement.names(seat) {
-            score.passes().get(seat) == chosen.number_of(today.parties, party)
+            boarding.passes().get(seat) == chosen.number_of(flight.parties, party)
           }
         }
       }
@@ -86,26 +88,26 @@ proof fn pass_is_partys(
 // Windows, middles and aisles is reported to disturb nobody, on average and in its odds, when
 // everyone travels alone and nobody boards early.
 pub proof fn outside_in_is_reported_as_zero(
-  today: Flight,
+  flight: Flight,
   index: Int,
-  score: Score,
+  boarding: Boarding,
   effort: Effort,
 ) {
-  require 0 <= index < today.rules.size, rule.is_windows_middles_aisles(today.rules[index])
-  require every alone in today.parties { alone.seats.size == 1 and not alone.needs_early_boarding }
-  require score_rules(today).get(index) == score
+  require 0 <= index < flight.rules.size, rule.is_windows_middles_aisles(flight.rules[index])
+  require every alone in flight.parties { alone.seats.size == 1 and not alone.needs_early_boarding }
+  require try_rules(flight).get(index) == boarding
 
-  claim score.rating.disturbances.is_ratio(0, 1)
-  claim if odds.of_boarding(score.groups, effort) returns counted {
+  claim boarding.rating.disturbances.is_ratio(0, 1)
+  claim if odds.of_boarding(boarding.groups, effort) returns counted {
     if counted.outcomes() returns outcomes {
       outcomes is [only] and only.disturbances == 0 and only.chance.is_ratio(1, 1)
     }
   }
 
   // So `of_boarding` never gives up on it.
-  claim party.are_out_of_the_way(score.groups)
+  claim party.are_out_of_the_way(boarding.groups)
 
-  rule.outside_in_clears_the_way(today.rules[index], today.parties, score.groups)
+  rule.outside_in_clears_the_way(flight.rules[index], flight.parties, boarding.groups)
 }
 
 proof fn ranking_is_transitive(a: Rating, b: Rating, c: Rating) {
