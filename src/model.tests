@@ -260,9 +260,9 @@ fn Sample.passes(self, who: Passenger, other: Passenger) -> Bool {
 
 // `lines_by_disturbances[n]` is how many lines have n disturbances, and `blockages` is the total
 // over all lines.
-pub data Outcome { lines: Int = 0, lines_by_disturbances: List<Int> = [], blockages: Int = 0 }
+pub data Totals { lines: Int = 0, lines_by_disturbances: List<Int> = [], blockages: Int = 0 }
 
-fn Sample.board(self, line: [Int], edit outcome: Outcome) {
+fn Sample.board(self, line: [Int], edit totals: Totals) {
   var seated = List<Passenger>(), ahead = List<Passenger>(), disturbances = 0
   for party in line {
     arriving = @members(party)
@@ -273,14 +273,14 @@ fn Sample.board(self, line: [Int], edit outcome: Outcome) {
       )
     })
 
-    if is_held_up { outcome.blockages += 1 }
+    if is_held_up { totals.blockages += 1 }
     seated.extend(arriving)
     ahead = arriving
   }
 
-  outcome.lines += 1
-  outcome.lines_by_disturbances.grow_to(disturbances + 1, 0)
-  outcome.lines_by_disturbances[disturbances] += 1
+  totals.lines += 1
+  totals.lines_by_disturbances.grow_to(disturbances + 1, 0)
+  totals.lines_by_disturbances[disturbances] += 1
 }
 
 fn Sample.board_each_way(
@@ -288,32 +288,32 @@ fn Sample.board_each_way(
   numbers: Map<Int, Int>,
   line: [Int],
   waiting: [Int],
-  edit outcome: Outcome,
+  edit totals: Totals,
 ) {
-  if waiting.is_empty() { return @board(line, edit outcome) }
+  if waiting.is_empty() { return @board(line, edit totals) }
   for next in waiting {
     if waiting.any(other => numbers[other] < numbers[next]) { continue }
-    @board_each_way(numbers, line + [next], waiting.filter(other => other != next), edit outcome)
+    @board_each_way(numbers, line + [next], waiting.filter(other => other != next), edit totals)
   }
 }
 
-pub fn Sample.try_every_line(self) -> Outcome {
-  var outcome = Outcome {}
-  @board_each_way(@calls().numbers, [], @parties(), edit outcome)
-  outcome
+pub fn Sample.try_every_line(self) -> Totals {
+  var totals = Totals {}
+  @board_each_way(@calls().numbers, [], @parties(), edit totals)
+  totals
 }
 
-pub data Listed { name: Text, times: Int, sample: Sample }
+pub data TimetableFlight { name: Text, times: Int, sample: Sample }
 
 // `groups` has the group of each seat that is taken on any flight, by the seat's name.
-pub data Candidate { name: Text, groups: Map<Text, Int>, batch_size: Int? = none }
+pub data TimetableRule { name: Text, groups: Map<Text, Int>, batch_size: Int? = none }
 
-pub data Timetable { flights: List<Listed>, rules: List<Candidate> }
+pub data Timetable { flights: List<TimetableFlight>, rules: List<TimetableRule> }
 
 // Makes up to four flights and three rules. Many flights and rules tie.
 pub fn timetable(seed: Int) -> Timetable {
   var rng = random.new(u64(seed))
-  var flights = List<Listed>(), rules = List<Candidate>()
+  var flights = List<TimetableFlight>(), rules = List<TimetableRule>()
   for number in 0..rng.between(1, 4) {
     sample = if number > 0 and rng.chance(0.2) {
       copy flights[0].sample
@@ -323,7 +323,11 @@ pub fn timetable(seed: Int) -> Timetable {
       mixed_sample(rng.below(1000))
     }
 
-    flights.push(Listed { name: "F{number}", times: [1, 1, 2, 7, 9999][rng.below(5)], sample })
+    flights.push(TimetableFlight {
+      name: "F{number}",
+      times: [1, 1, 2, 7, 9999][rng.below(5)],
+      sample,
+    })
   }
 
   for number in 0..rng.between(1, 3) {
@@ -335,7 +339,7 @@ pub fn timetable(seed: Int) -> Timetable {
       }
     }
 
-    rules.push(Candidate { name: "R{number}", groups })
+    rules.push(TimetableRule { name: "R{number}", groups })
   }
 
   Timetable { flights, rules }
@@ -344,7 +348,7 @@ pub fn timetable(seed: Int) -> Timetable {
 // The same, but each rule is also tried with a batch line.
 pub fn timetable_in_batches(seed: Int) -> Timetable {
   var drawn = timetable(seed), rng = random.new(u64(seed))
-  batched = drawn.rules.map(rule => Candidate {
+  batched = drawn.rules.map(rule => TimetableRule {
     ..rule,
     name: "{rule.name}b",
     batch_size: rng.between(1, 6),
@@ -354,11 +358,11 @@ pub fn timetable_in_batches(seed: Int) -> Timetable {
   drawn
 }
 
-pub fn Listed.passenger_count(self) -> Int { @sample.passengers.size }
+pub fn TimetableFlight.passenger_count(self) -> Int { @sample.passengers.size }
 
-pub fn Listed.text(self) -> Text { @sample.without_rule() }
+pub fn TimetableFlight.text(self) -> Text { @sample.without_rule() }
 
-pub fn Candidate.text(self) -> Text {
+pub fn TimetableRule.text(self) -> Text {
   var text = "rule {@name}\n" + batch_line(@batch_size)
   for number in 1..=3 {
     seats = @groups.keys().filter(seat => @groups[seat] == number)
@@ -377,26 +381,26 @@ pub fn Timetable.text(self) -> Text {
 const lines_per_departure = 720
 
 // Boards every line of every departure of these flights. Each departure has as many lines.
-pub fn Candidate.try_every_departure(self, flights: [Listed]) -> Outcome {
-  var outcome = Outcome {}
+pub fn TimetableRule.try_every_departure(self, flights: [TimetableFlight]) -> Totals {
+  var totals = Totals {}
   for flight in flights {
     var sample = Sample { ..flight.sample, batch_size: @batch_size }
     for edit who in sample.passengers { who.seat_group = @groups[flight.sample.seat_name(who)] }
     tried = sample.try_every_line()
     repeats = flight.times * lines_per_departure / tried.lines
-    outcome.lines += repeats * tried.lines
-    outcome.blockages += repeats * tried.blockages
-    outcome.lines_by_disturbances.grow_to(tried.lines_by_disturbances.size, 0)
+    totals.lines += repeats * tried.lines
+    totals.blockages += repeats * tried.blockages
+    totals.lines_by_disturbances.grow_to(tried.lines_by_disturbances.size, 0)
     for count, lines in tried.lines_by_disturbances {
-      outcome.lines_by_disturbances[count] += repeats * lines
+      totals.lines_by_disturbances[count] += repeats * lines
     }
   }
 
-  outcome
+  totals
 }
 
 // Returns the total over all lines.
-pub fn Outcome.disturbances(self) -> Int {
+pub fn Totals.disturbances(self) -> Int {
   var total = 0
   for count, lines in @lines_by_disturbances { total += count * lines }
   total

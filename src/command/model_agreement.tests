@@ -11,7 +11,7 @@ fn ratio(part: Int, whole: Int) -> Text {
 }
 
 // Lists the rows of a table of odds, without padding or bars.
-fn expected_odds(tried: model.Outcome) -> List<Text> {
+fn expected_odds(tried: model.Totals) -> List<Text> {
   var rows = List<Text>(), so_far = 0
   for count, lines in tried.lines_by_disturbances {
     so_far += lines
@@ -23,7 +23,7 @@ fn expected_odds(tried: model.Outcome) -> List<Text> {
   rows
 }
 
-fn expected_averages(tried: model.Outcome) -> Text {
+fn expected_averages(tried: model.Totals) -> Text {
   "{ratio(tried.disturbances(), tried.lines)} {ratio(tried.blockages, tried.lines)}"
 }
 
@@ -68,40 +68,42 @@ test "the printed groups, odds and averages are those of trying every line" with
 }
 
 // Returns the indexes of the best rules, given what each does to the same lines.
-fn best_of(tried: [model.Outcome]) -> List<Int> {
-  totals = tried.map(outcome => (outcome.disturbances(), outcome.blockages))
-  List.filled_by(tried.size, rule => rule).filter(rule => totals[rule] == totals.min())
+fn best_of(tried: [model.Totals]) -> List<Int> {
+  totals = tried.map(boarded => (boarded.disturbances(), boarded.blockages))
+  List.filled_by(tried.size, at => at).filter(at => totals[at] == totals.min())
 }
 
 // Lists the rows of a schedule's tables and its verdict, without headings, padding or bars.
 fn expected_rows(timetable: model.Timetable) -> List<Text> {
-  (flights, candidates) = (timetable.flights, timetable.rules)
-  by_flight = flights.map(flight => candidates.map(rule => rule.try_every_departure([flight])))
-  in_all = candidates.map(rule => rule.try_every_departure(flights))
+  (flights, rules) = (timetable.flights, timetable.rules)
+  by_flight = flights.map(flight => rules.map(rule => rule.try_every_departure([flight])))
+  in_all = rules.map(rule => rule.try_every_departure(flights))
   winners = best_of(in_all)
   var rows = List<Text>()
   for at, flight in flights {
     tried = by_flight[at]
     own = best_of(tried)
     saved = ratio(tried[winners[0]].disturbances() - tried[own[0]].disturbances(), tried[0].lines)
-    names = own.map(rule => candidates[rule].name).join("; ")
+    names = own.map(rule_index => rules[rule_index].name).join("; ")
     rows.push("{flight.name} {flight.times} {flight.passenger_count()} {saved} {names}")
   }
 
-  for rule, tried in in_all {
-    rows.push("Rule: {candidates[rule].name}")
+  for rule_index, tried in in_all {
+    rows.push("Rule: {rules[rule_index].name}")
     rows.append(expected_odds(tried))
   }
 
-  for rule, tried in in_all {
-    means =
-      List.filled_by(flights.size, at => by_flight[at][rule].disturbances() / flights[at].times)
+  for rule_index, tried in in_all {
+    means = List.filled_by(
+      flights.size,
+      at => by_flight[at][rule_index].disturbances() / flights[at].times,
+    )
     worst = flights[means.find_where(mean => mean == means.max()) else panic("no flight")]
-    rows.push("{candidates[rule].name} {expected_averages(tried)} {worst.name}")
+    rows.push("{rules[rule_index].name} {expected_averages(tried)} {worst.name}")
   }
 
   label = if winners.size == 1 { "Best rule" } else { "Best rules, tied" }
-  rows + ["{label}: {winners.map(rule => candidates[rule].name).join("; ")}"]
+  rows + ["{label}: {winners.map(rule_index => rules[rule_index].name).join("; ")}"]
 }
 
 fn printed_rows(stdout: Str) -> List<Text> {
