@@ -1,4 +1,8 @@
 // The text that the analyst reads.
+//
+// A flight's or a rule's name comes from the input, and may hold control characters that a terminal
+// would obey. `unicode.format_table` replaces them in every cell, so a table can take a name as it
+// is. Anywhere else, a name has to go through `printf.replace_control_chars`.
 
 import printf
 import unicode
@@ -24,6 +28,7 @@ fn Style.chance(self, value: Fraction) -> Text {
   }
 }
 
+// Returns the rule's name, safe to print in a table or outside one.
 pub fn title(rating: Rating) -> Text { printf.replace_control_chars(rating.name) }
 
 pub fn overview(flight: Flight) -> Text {
