@@ -9,7 +9,14 @@ import ./rulebook
 import ./statement { Statement }
 
 // The seats are in order from the front left. Each occupied one belongs to exactly one party.
-pub data Flight { seats: List<Seat>, aisle_count: Int, parties: List<Party>, rules: List<Rule> }
+pub type Flight {
+  pub readonly seats: List<Seat>,
+  pub readonly aisle_count: Int,
+  pub readonly parties: List<Party>,
+  pub readonly rules: List<Rule>,
+}
+  // There is a rule to name as best, and no rule leaves a passenger out.
+  claim @rules.size > 0 and every rule in @rules { rule.covers_everyone(@parties) }
 
 pub fn Flight.passenger_count(self) -> Int { @parties.sum(party => party.seats.size) }
 
@@ -25,10 +32,6 @@ pub fn assemble(statements: [Statement]) -> Flight {
 
   claim if succeeds {
     manifest.follow_early_lines(result.parties, statements, result.seats)
-  }
-
-  claim if succeeds {
-    result.rules.size > 0 and rulebook.all_cover(result.rules, result.parties)
   }
 
   (seats, aisle_count) = floor_plan.read(statements)

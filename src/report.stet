@@ -10,6 +10,7 @@ import ./flight { Flight }
 import ./fraction { Fraction }
 import ./odds { Odds, TooTangled }
 import ./overall { RatedFlight }
+import ./rule { early_group }
 import ./score { Rating, Boarding }
 
 pub type Style = rounded | exact
@@ -105,7 +106,7 @@ pub fn no_odds(tangle: TooTangled, flight_name: Str? = none) -> Text {
 // Lists the passengers in each of the rule's own groups or batches, which come after the early
 // boarders.
 fn group_sizes(boarding: Boarding) -> Text {
-  own_groups = boarding.groups[1..boarding.groups.size - 1]
+  own_groups = boarding.groups[early_group + 1..]
   own_groups.map(group => "{group.sum(party => party.seats.size)}").join(" ")
 }
 

@@ -14,7 +14,10 @@ pub data Rule { name: Text, groups: List<List<Pattern>>, batch_size: BatchSize? 
 // The number of the group that boards before all of a rule's own, which are numbered from 1.
 pub const early_group = 0
 
-// Returns the first group that names the seat. A seat that none names would board after them all.
+// The number of groups before any is cut into batches: the early boarders', and the rule's own.
+pub fn Rule.group_count(self) -> Int { 1 + @groups.size }
+
+// Returns the first group that names the seat, or a number past the last if none does.
 fn Rule.group_of_seat(self, seat: Seat) -> Int {
   claim 1 <= result <= @groups.size + 1
   claim every earlier in 0..result - 1 {
@@ -28,6 +31,12 @@ fn Rule.group_of_seat(self, seat: Seat) -> Int {
 
 // Returns true if one of the rule's groups names the seat.
 pub fn Rule.covers(self, seat: Seat) -> Bool { @group_of_seat(seat) <= @groups.size }
+
+pub spec fn Rule.covers_everyone(self, parties: [Party]) -> Bool {
+  every party in parties {
+    every seat in party.seats { @covers(seat) }
+  }
+}
 
 // Returns the party's group, as numbered before any is cut into batches.
 pub fn Rule.group_of(self, party: Party) -> Int {
@@ -85,25 +94,28 @@ pub spec fn Rule.number_of(self, parties: [Party], party: Party) -> Int {
 
 // Whether each of the groups has the parties whose number it is, and no others.
 pub spec fn Rule.sorts_into(self, parties: [Party], groups: [List<Party>]) -> Bool {
-  groups.size == @first_number(parties, @groups.size + 2) and every number, group in groups {
+  groups.size == @first_number(parties, @group_count()) and every number, group in groups {
     group == parties.filter(party => @number_of(parties, party) == number)
   }
 }
 
 // Returns the parties in each group, before any is cut into batches.
 fn Rule.whole_groups(self, parties: [Party]) -> List<List<Party>> {
-  claim result.size == @groups.size + 2
+  proved require @covers_everyone(parties)
+  claim result.size == @group_count()
   claim every number, group in result { group == @members(parties, number) }
 
-  var groups = List.filled(@groups.size + 2, List<Party>())
+  var groups = List.filled(@group_count(), List<Party>())
   for party in parties { groups[@group_of(party)].push(party) }
 
   groups
 }
 
-// Returns the parties in each group, by its number. Each batch is a group of its own, and some
-// groups may be empty.
+// Returns the parties in each group, by its number: the early boarders, and then the rule's own
+// groups. Each batch is a group of its own, and any group may be empty.
 pub fn Rule.call_groups(self, parties: [Party]) -> List<List<Party>> {
+  proved require @covers_everyone(parties)
+
   // Each party boards whole, in its own group and in no other.
   claim @sorts_into(parties, result)
   claim every party in parties { result[@number_of(parties, party)].has(party) }
@@ -113,7 +125,7 @@ pub fn Rule.call_groups(self, parties: [Party]) -> List<List<Party>> {
 
   // Without a batch line, the groups are just the rule's own.
   claim if @batch_size is none {
-    result.size == @groups.size + 2
+    result.size == @group_count()
       and every number, group in result { group == @members(parties, number) }
   }
 

@@ -14,7 +14,7 @@ test "a party boards together, in the earliest group of its members" {
   family = party_in("1C 1B 2D")
   stranger = party_in("1A")
   expect rule_of("window, middle, aisle").call_groups([family, stranger])
-    == [[], [stranger], [family], [], []]
+    == [[], [stranger], [family], []]
 }
 
 test "a party that needs early boarding comes before every group" {
@@ -28,8 +28,7 @@ test "each group's batches are numbered on from the last, and early boarders are
   early = ["1C", "1D"].map(name => Party([seat(name)], needs_early_boarding: true))
   (front, back, middle) = (party_in("1A"), party_in("2A"), party_in("3B"))
   rule = Rule { ..rule_of("window, 9, all"), batch_size: 1 }
-  expect rule.call_groups(early + [front, back, middle])
-    == [early, [back], [front], [], [middle], []]
+  expect rule.call_groups(early + [front, back, middle]) == [early, [back], [front], [], [middle]]
 }
 
 test "companions are counted in the group that they board in, and not in their seats' own" {
@@ -37,5 +36,5 @@ test "companions are counted in the group that they board in, and not in their s
     (party_in("1A 3C"), party_in("2A"), party_in("1C"), party_in("2C"))
   rule = Rule { ..rule_of("window, aisle"), batch_size: 2 }
   expect rule.call_groups([couple, window, aisle, other])
-    == [[], [couple, window], [], [aisle, other], []]
+    == [[], [couple, window], [], [aisle, other]]
 }

@@ -9,18 +9,11 @@ import ./statement { Mistake, Statement }
 // A rule as far as it has been read, and the `rule` line that started it.
 data Draft { heading: Statement, rule: Rule }
 
-pub spec fn all_cover(rules: [Rule], parties: [Party]) -> Bool {
-  every rule in rules {
-    every party in parties {
-      every seat in party.seats { rule.covers(seat) }
-    }
-  }
-}
-
 // Returns the rules in the order that they're given.
 pub fn read(statements: [Statement], parties: [Party]) -> List<Rule> {
-  // There is a rule to name as best, and no rule leaves a passenger out.
-  claim if succeeds { result.size > 0 and all_cover(result, parties) }
+  claim if succeeds {
+    result.size > 0 and every rule in result { rule.covers_everyone(parties) }
+  }
 
   var drafts = List<Draft>()
   for statement in statements {

@@ -71,10 +71,11 @@ proof fn pass_is_partys(
   party: Party,
 ) {
   require rule.sorts_into(parties, groups), are_passes_for(passes, groups), parties.has(party)
+  require rule.covers_everyone(parties)
   require every seat: Seat { manifest.times_in(parties, seat) <= 1 }
   claim every seat in party.seats { passes.get(seat) == rule.number_of(parties, party) }
 
-  rule.numbers_follow_the_groups(parties, rule.groups.size + 2)
+  rule.numbers_follow_the_groups(parties, rule.group_count())
   prove groups[rule.number_of(parties, party)].has(party)
   prove every seat in party.seats { passes.get(seat) == rule.number_of(parties, party) } by {
     if passes.get(seat) is some(number) {
