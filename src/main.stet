@@ -7,6 +7,7 @@ import io
 import system
 import ./cost { Effort }
 import ./flight { Flight }
+import ./input
 import ./odds
 import ./overall
 import ./report
@@ -146,8 +147,6 @@ fn print_schedule(scheduled_flights: [ScheduledFlight], options: Options) -> Exi
   exit
 }
 
-fn no_flight_named(name: Str) -> BadOption { BadOption { message: "no flight is named {name}" } }
-
 fn run(options: Options) -> Exit {
   // The flight that is reported is the one that was read, or the one that --flight names.
   claim before print_flight(shown, _) {
@@ -164,30 +163,22 @@ fn run(options: Options) -> Exit {
     last schedule.read(_) returned scheduled_flights and shown == scheduled_flights
   }
 
-  files = read_files(options.files)
-  if not schedule.is_in(files) {
-    statements = files.flat_map(file => file)
-    if statements.first_where(line => line.keyword is :times) is some(line) {
-      fail line.lacks_flight()
-    }
-
-    assembled = flight.assemble(statements)
-    if options.flight is some(name) { fail no_flight_named(name) }
-    return print_flight(assembled, options)
-  }
-
-  scheduled_flights = schedule.read(files)
+  given = input.read(read_files(options.files))
   if options.flight is some(name) {
-    chosen = scheduled_flights.first_where(scheduled => scheduled.name == name)
-      else fail no_flight_named(name)
-    return print_flight(chosen.flight, options)
+    chosen = given.flight_named(name) else fail BadOption { message: "no flight is named {name}" }
+    return print_flight(chosen, options)
   }
 
-  if options.groups {
-    fail BadOption { message: "on a schedule, --groups needs --flight NAME" }
-  }
+  match given {
+    :single(only) => print_flight(only, options)
+    :schedule(scheduled_flights) => {
+      if options.groups {
+        fail BadOption { message: "on a schedule, --groups needs --flight NAME" }
+      }
 
-  print_schedule(scheduled_flights, options)
+      print_schedule(scheduled_flights, options)
+    }
+  }
 }
 
 fn main() -> u8 {

@@ -19,23 +19,17 @@ fn is_about_passengers(statement: Statement) -> Bool {
   statement.keyword is :occupied | :empty | :party | :early
 }
 
-pub fn is_in(files: [List<Statement>]) -> Bool { files.any(file => file.any(starts_flight)) }
+pub fn has_flights(file: [Statement]) -> Bool { file.any(starts_flight) }
 
-// Returns the `rows` lines above a file's first flight, and refuses any line that needs a flight.
-fn shared_cabin(above: [Statement], has_flights: Bool) -> List<Statement> {
-  claim if succeeds { result.all(statement => statement.keyword is :rows) }
+pub fn above_first_flight(file: [Statement]) -> [Statement] {
+  file[..file.find_where(starts_flight) else file.size]
+}
 
-  for statement in above {
-    if statement.keyword is :rows {
-      if not has_flights {
-        fail statement.mistake("these rows are in a file that has no flight")
-      }
-    } else if not is_about_rules(statement) {
-      fail statement.lacks_flight()
-    }
-  }
+// Returns the cabin of those of a file's flights that have no `rows` of their own.
+fn shared_cabin(file: [Statement]) -> List<Statement> {
+  claim result.all(statement => statement.keyword is :rows)
 
-  above.filter(statement => statement.keyword is :rows)
+  above_first_flight(file).filter(statement => statement.keyword is :rows)
 }
 
 // If one file is pasted below another, its cabin lands below the passengers of the other's last
@@ -97,23 +91,18 @@ spec fn follow_in_turn(scheduled_flights: [ScheduledFlight], sections: [[Stateme
     and every at, scheduled in scheduled_flights { scheduled.follows(sections[at]) }
 }
 
-// Returns the flights in the order that they're given. Each has all of the rules.
+// Returns the flights in the order that they're given. Each has all of the rules. A line that is in
+// no flight is for `input.read` to refuse.
 pub fn read(files: [List<Statement>]) -> List<ScheduledFlight> {
   // Every flight is there, and nothing about its passengers comes from another's lines.
   claim if succeeds { follow_in_turn(result, files.flat_map(lines_by_flight)) }
 
   rules = files.flat_map(file => file.filter(is_about_rules))
-
-  // A line that is in no flight is refused first, since some flight may be wrong for the lack of
-  // it.
-  cabins = files.map(file => {
-    shared_cabin(file[..file.find_where(starts_flight) else file.size], file.any(starts_flight))
-  })
-
   var scheduled_flights = List<ScheduledFlight>(), names = Set<Text>()
   for at, file in files {
     invariant follow_in_turn(scheduled_flights, files[..at].flat_map(lines_by_flight))
 
+    cabin = shared_cabin(file)
     sections = file.split_where(starts_flight)[1..]
     headings = file.filter(starts_flight)
     prove sections == lines_by_flight(file)
@@ -127,7 +116,7 @@ pub fn read(files: [List<Statement>]) -> List<ScheduledFlight> {
       name = heading.name()
       if names.has(name) { fail heading.mistake("another flight is named {name}") }
       names.add(name)
-      scheduled_flights.push(read_flight(name, sections[index], cabins[at], rules))
+      scheduled_flights.push(read_flight(name, sections[index], cabin, rules))
     }
   }
 

@@ -1,12 +1,15 @@
 import random
 import ./fixtures { flight_in, statements_in }
+import ./input
 
 // Reads files named a, b and c, whose lines are separated by semicolons.
 fn schedule_in(files: [Str]) -> List<ScheduledFlight> {
-  read(List.filled_by(files.size, at => statements_in(files[at], file: "abc"[at..at + 1])))
+  statements = List.filled_by(files.size, at => statements_in(files[at], file: "abc"[at..at + 1]))
+  :schedule(scheduled_flights) = input.read(statements) else panic("not a schedule")
+  scheduled_flights
 }
 
-fn mistake_in(files: [Str]) -> Text {
+fn mistake_in_files(files: [Str]) -> Text {
   _ = schedule_in(files) catch e { return e.message }
   "no mistake"
 }
@@ -43,13 +46,15 @@ test "a flight has its own rows, or else those at the top of its own file" {
   expect scheduled_flights.map(scheduled => scheduled.flight)
     == cabins.map(cabin => flight_in("{cabin}; occupied all; {any_order}"))
 
-  expect mistake_in(["rows 1 A|B; flight X; occupied all; {any_order}", "flight Y; occupied all"])
-    == "the cabin has no seats: add a line such as: rows 1-30 ABC|DEF (flight Y)"
+  expect mistake_in_files([
+    "rows 1 A|B; flight X; occupied all; {any_order}",
+    "flight Y; occupied all",
+  ]) == "the cabin has no seats: add a line such as: rows 1-30 ABC|DEF (flight Y)"
 }
 
 test "a flight's rows are refused below any line about its passengers" {
   above = "{each("rows 1 A|B", "times 2")}; {each("occupied", "empty", "party", "early")} 1A"
-  expect mistake_in(["flight X; {above}; {any_order}; rows 2 A|B; rows 3 A|B; occupied all"])
+  expect mistake_in_files(["flight X; {above}; {any_order}; rows 2 A|B; rows 3 A|B; occupied all"])
     == "a:6: a flight's own rows go below its flight line, and above its occupied, empty, party and early lines (flight X)"
 }
 
@@ -119,7 +124,7 @@ test "every flight has every rule, wherever it stands" {
   expected =
     flight_in("rows 1 A|B; occupied all; rule p; group A; group B; rule q; group all; {any_order}")
   expect scheduled_flights.map(scheduled => scheduled.flight) == [expected, expected]
-  expect mistake_in([any_order, "rows 1 A|B; flight X; occupied all; group A"])
+  expect mistake_in_files([any_order, "rows 1 A|B; flight X; occupied all; group A"])
     == "b:4: a group has to follow a rule (flight X)"
 }
 
@@ -131,53 +136,55 @@ test "a batch line is its rule's on every flight, even below a flight line" {
   expected =
     flight_in("rows 1 A|B; occupied all; rule p; batch 2; group all; rule q; batch 1; group all")
   expect scheduled_flights.map(scheduled => scheduled.flight) == [expected, expected]
-  expect mistake_in([any_order, "rows 1 A|B; flight X; occupied all; batch 1"])
+  expect mistake_in_files([any_order, "rows 1 A|B; flight X; occupied all; batch 1"])
     == "b:4: a batch has to follow a rule (flight X)"
 }
 
 const one_flight = "rows 1 A|B; flight X 1; occupied all"
 
 test "a flight needs a name of its own" {
-  expect mistake_in(["{one_flight}; flight # none", any_order]) == "a:4: a flight needs a name"
-  expect mistake_in(["{one_flight}; flight X  1", any_order]) == "a:4: another flight is named X 1"
-  expect mistake_in([one_flight, any_order, one_flight]) == "c:2: another flight is named X 1"
+  expect mistake_in_files(["{one_flight}; flight # none", any_order])
+    == "a:4: a flight needs a name"
+  expect mistake_in_files(["{one_flight}; flight X  1", any_order])
+    == "a:4: another flight is named X 1"
+  expect mistake_in_files([one_flight, any_order, one_flight]) == "c:2: another flight is named X 1"
 }
 
 test "a flight has at most one times line, with one number from 1 to 9999" {
   for words in ["", "0", "10000", "-1", "+1", "1.5", "1,200", "2 3", "x", "9".repeat(30)] {
-    expect mistake_in(["{one_flight}; times {words}", any_order])
+    expect mistake_in_files(["{one_flight}; times {words}", any_order])
       == "a:4: expected departures from 1 to 9999, as in: times 365"
   }
 
-  expect mistake_in(["{one_flight}; times 2; times 2", any_order])
+  expect mistake_in_files(["{one_flight}; times 2; times 2", any_order])
     == "a:5: this flight already has a times line"
 }
 
 test "a line in no flight is refused, even if the file before it ends in one" {
   keyword = each("occupied", "empty", "party", "early", "times")
   message = "{keyword} needs a flight line above it, in the same file"
-  expect mistake_in(["{keyword} 1; {one_flight}", any_order]) == "a:1: {message}"
-  expect mistake_in([one_flight, "{any_order}; {keyword} 1"]) == "b:3: {message}"
-  expect mistake_in([one_flight, "{keyword} 1; flight Y", any_order]) == "b:1: {message}"
+  expect mistake_in_files(["{keyword} 1; {one_flight}", any_order]) == "a:1: {message}"
+  expect mistake_in_files([one_flight, "{any_order}; {keyword} 1"]) == "b:3: {message}"
+  expect mistake_in_files([one_flight, "{keyword} 1; flight Y", any_order]) == "b:1: {message}"
 }
 
 test "rows in a file with no flight are refused, before the flight that lacks them" {
-  expect mistake_in([each(one_flight, "flight X; occupied all"), "{any_order}; rows 2 A|B"])
+  expect mistake_in_files([each(one_flight, "flight X; occupied all"), "{any_order}; rows 2 A|B"])
     == "b:3: these rows are in a file that has no flight"
 }
 
 test "a mistake in a file's cabin isn't refused if no flight uses that cabin" {
   start = "rows 1 A|A; flight X; rows 1 A|B; occupied all"
-  expect mistake_in([start, any_order]) == "no mistake"
-  expect mistake_in(["{start}; flight Y; occupied all", any_order])
+  expect mistake_in_files([start, any_order]) == "no mistake"
+  expect mistake_in_files(["{start}; flight Y; occupied all", any_order])
     == "a:1: a letter is used twice in the row (flight Y)"
 }
 
 test "a flight that would be refused alone is named" {
-  expect mistake_in(["{one_flight}; flight Y", any_order])
+  expect mistake_in_files(["{one_flight}; flight Y", any_order])
     == "nobody is aboard: add a line such as: occupied all (flight Y)"
-  expect mistake_in(["{one_flight}; flight Y; occupied 1A; early 1B", any_order])
+  expect mistake_in_files(["{one_flight}; flight Y; occupied 1A; early 1B", any_order])
     == "a:6: 1B isn't occupied (flight Y)"
-  expect mistake_in(["rows 1-14 AB|C; flight X; occupied all; early window:1-30", any_order])
+  expect mistake_in_files(["rows 1-14 AB|C; flight X; occupied all; early window:1-30", any_order])
     == "a:4: window:1-30 names no seat in row 30 (flight X)"
 }

@@ -14,10 +14,6 @@ pub fn Statement.mistake(self, message: Str) -> Mistake {
   Mistake { message: "{@file}:{@line}: {message}" }
 }
 
-pub fn Statement.lacks_flight(self) -> Mistake {
-  @mistake("{@keyword.name} needs a flight line above it, in the same file")
-}
-
 // Whether one of the statement's words is a pattern that matches the seat.
 pub spec fn Statement.names(self, seat: Seat) -> Bool {
   any word in @words { pattern.parse(word) is some(parsed) and parsed.matches(seat) }
