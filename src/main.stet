@@ -8,11 +8,11 @@ import system
 import ./cost { Effort }
 import ./flight { Flight }
 import ./input
-import ./odds
+import ./odds { Odds, TooTangled }
 import ./overall
 import ./report
 import ./schedule { ScheduledFlight }
-import ./score { Rating, Boarding }
+import ./score { Boarding, Rating }
 import ./statement { Mistake, Statement }
 
 // Compares boarding rules by how many seated passengers have to get up.
@@ -53,8 +53,19 @@ fn read_files(files: [cli.FileOrDash]) -> List<List<Statement>> {
   })
 }
 
-fn warn_of_no_odds(rating: Rating) {
-  io.print_error("standup: the odds weren't counted for {report.title(rating)}")
+// Returns a rule's table of odds. If `count` gives up, this warns of that, sets the exit code and
+// returns the message that takes the table's place.
+fn odds_section(
+  rating: Rating,
+  style: report.Style,
+  edit exit: Exit,
+  count: fn() -> Odds fails TooTangled,
+) -> Text {
+  report.odds_table(count(), style) catch tangle {
+    io.print_error("standup: the odds weren't counted for {report.title(rating)}")
+    exit = :odds_missing
+    report.no_odds(tangle)
+  }
 }
 
 fn print_flight(flight: Flight, options: Options) -> Exit {
@@ -85,13 +96,9 @@ fn print_flight(flight: Flight, options: Options) -> Exit {
     var sections = List<Text>()
     if options.groups { sections.push(report.seat_map(flight, boarding)) }
     if not options.summary {
-      sections.push(
-        report.odds_table(odds.of_boarding(boarding.groups, options.effort), style) catch tangle {
-          warn_of_no_odds(boarding.rating)
-          exit = :odds_missing
-          report.no_odds(tangle)
-        }
-      )
+      sections.push(odds_section(boarding.rating, style, edit exit, () => {
+        odds.of_boarding(boarding.groups, options.effort)
+      }))
     }
 
     if not sections.is_empty() {
@@ -130,14 +137,9 @@ fn print_schedule(scheduled_flights: [ScheduledFlight], options: Options) -> Exi
   var exit = Exit.success
   if not options.summary {
     for rule_index, rating in ratings {
-      section = report.odds_table(
-        overall.odds_of(scheduled_flights, rule_index, options.effort),
-        style,
-      ) catch tangled {
-        warn_of_no_odds(rating)
-        exit = :odds_missing
-        report.no_odds(tangled.tangle, tangled.name)
-      }
+      section = odds_section(rating, style, edit exit, () => {
+        overall.odds_of(scheduled_flights, rule_index, options.effort)
+      })
 
       io.write_stdout("{report.heading(rating)}{section}\n")
     }

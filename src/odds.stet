@@ -199,8 +199,9 @@ pub fn of_any(parts: [WeightedOdds]) -> Odds {
   mixed
 }
 
-// So many parties depend on each other that counting their orders would take too much effort.
-pub data TooTangled { parties: List<Party> }
+// So many parties depend on each other that counting their orders would take too much effort. In
+// a schedule, `flight_name` says which flight they're on.
+pub data TooTangled { parties: List<Party>, flight_name: Text? = none }
 
 // Everything is planned before anything is counted, so that a refusal comes at once.
 fn plan_clusters(groups: [List<Party>], effort: Effort) -> List<Plan> {

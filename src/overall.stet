@@ -2,9 +2,9 @@
 
 import ./cost { Effort }
 import ./fraction { Fraction, Term }
-import ./odds { WeightedOdds, Odds, TooTangled }
+import ./odds { Odds, TooTangled, WeightedOdds }
 import ./schedule { ScheduledFlight, Times }
-import ./score { Rating, Boarding }
+import ./score { Boarding, Rating }
 
 // A flight, and how each rule does on it. The groups aren't kept, since every rule would hold its
 // own copy of every passenger in the schedule.
@@ -73,10 +73,8 @@ pub fn ratings(rated_flights: [RatedFlight]) -> List<Rating> {
   List.filled_by(rated_flights[0].ratings.size, rule_index => rating_of(rated_flights, rule_index))
 }
 
-// The first flight whose odds weren't counted.
-pub data TangledFlight { name: Text, tangle: TooTangled }
-
-// Returns the odds of one departure, drawn at random from all of them.
+// Returns the odds of one departure, drawn at random from all of them, or fails with the first
+// flight whose odds can't be counted.
 pub fn odds_of(scheduled_flights: [ScheduledFlight], rule_index: Int, effort: Effort) -> Odds {
   // Every flight is counted as it would be alone, and one that can't be isn't just left out.
   claim if succeeds { last odds.of_any(_) returned mixed and result == mixed }
@@ -94,7 +92,7 @@ pub fn odds_of(scheduled_flights: [ScheduledFlight], rule_index: Int, effort: Ef
   odds.of_any(scheduled_flights.map(scheduled => {
     groups = scheduled.flight.rules[rule_index].call_groups(scheduled.flight.parties)
     counted = odds.of_boarding(groups, effort) catch tangle {
-      fail TangledFlight { name: scheduled.name, tangle }
+      fail TooTangled { ..tangle, flight_name: scheduled.name }
     }
 
     WeightedOdds { times: scheduled.times, odds: counted }

@@ -11,7 +11,7 @@ import ./fraction { Fraction }
 import ./odds { Odds, TooTangled }
 import ./overall { RatedFlight }
 import ./rule { early_group }
-import ./score { Rating, Boarding }
+import ./score { Boarding, Rating }
 
 pub type Style = rounded | exact
 
@@ -87,9 +87,8 @@ pub fn odds_table(odds: Odds, style: Style) -> Text {
   unicode.format_table(rows, [:right, :right, :right])
 }
 
-// In a schedule, `flight_name` says which flight is to blame.
-pub fn no_odds(tangle: TooTangled, flight_name: Str? = none) -> Text {
-  place: Text = if flight_name is some(name) {
+pub fn no_odds(tangle: TooTangled) -> Text {
+  place: Text = if tangle.flight_name is some(name) {
     " on flight {printf.replace_control_chars(name)}"
   } else {
     ""
