@@ -145,7 +145,7 @@ pub fn worst_flight(rated_flights: [RatedFlight], rule_index: Int) -> Int {
 // Returns how many more disturbances the flight expects under this rule than under its own best.
 pub fn RatedFlight.could_save(self, rule_index: Int) -> Fraction {
   claim any own_best in @ratings {
-    @ratings.all(other => own_best.is_as_good_as(other))
+    own_best.is_as_good_as_all(@ratings)
       and result.is_difference_of(@ratings[rule_index].disturbances, own_best.disturbances)
   }
 

@@ -157,21 +157,8 @@ pub spec fn is_windows_middles_aisles(rule: Rule) -> Bool {
     and rule.groups[2] == [Pattern { position: :aisle }]
 }
 
-// In any line that keeps to the groups of windows, middles and aisles, with everyone traveling
-// alone and nobody boarding early, nobody gets up for anyone who comes later.
-pub proof fn outside_in_disturbs_nobody(rule: Rule, line: [Party]) {
-  require is_windows_middles_aisles(rule)
-  require every alone in line { alone.seats.size == 1 and not alone.needs_early_boarding }
-  require every later in 0..line.size {
-    every earlier in 0..later { rule.group_of(line[earlier]) <= rule.group_of(line[later]) }
-  }
-
-  claim every later in 0..line.size {
-    every earlier in 0..later { party.disturbances(line[earlier], line[later]) == 0 }
-  }
-}
-
-// The same, for the groups that the rule calls.
+// In the groups of windows, middles and aisles, with everyone traveling alone and nobody boarding
+// early, nobody gets up for anyone who comes later.
 pub proof fn outside_in_clears_the_way(rule: Rule, parties: [Party], groups: [List<Party>]) {
   require is_windows_middles_aisles(rule), rule.sorts_into(parties, groups)
   require every alone in parties { alone.seats.size == 1 and not alone.needs_early_boarding }

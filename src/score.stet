@@ -90,9 +90,13 @@ pub fn Boarding.passes(self) -> Map<Seat, Int> {
 }
 
 // Whether a rule disturbs fewer people than another, or as many and has no more blockages.
-pub spec fn Rating.is_as_good_as(self, other: Rating) -> Bool {
+spec fn Rating.is_as_good_as(self, other: Rating) -> Bool {
   @disturbances.versus(other.disturbances) < 0
     or (@disturbances.versus(other.disturbances) == 0 and @blockages.versus(other.blockages) <= 0)
+}
+
+pub spec fn Rating.is_as_good_as_all(self, ratings: [Rating]) -> Bool {
+  ratings.all(other => @is_as_good_as(other))
 }
 
 fn Rating.beats(self, other: Rating) -> Bool {
@@ -102,30 +106,29 @@ fn Rating.beats(self, other: Rating) -> Bool {
   not other.disturbances.is_less_than(@disturbances) and @blockages.is_less_than(other.blockages)
 }
 
+fn Rating.is_unbeaten(self, ratings: [Rating]) -> Bool {
+  claim result == @is_as_good_as_all(ratings)
+
+  not ratings.any(other => other.beats(self))
+}
+
 // Returns the ratings that no other beats, which is more than one if they tie.
 pub fn best(ratings: [Rating]) -> List<Rating> {
-  claim every winner in result {
-    every other in ratings { not other.disturbances.is_less_than(winner.disturbances) }
-  }
-
-  // Blockages break a tie, and all of the rules that still tie are named, in their order.
-  claim result == ratings.filter(rating => ratings.all(other => rating.is_as_good_as(other)))
+  // All of the rules that tie are named, in their order.
+  claim result == ratings.filter(rating => rating.is_as_good_as_all(ratings))
 
   // Some rule is always named.
   claim result.is_empty() == ratings.is_empty()
 
   proof if not ratings.is_empty() { one_is_as_good_as_all(ratings) }
-  ratings.filter(rating => not ratings.any(other => other.beats(rating)))
+  ratings.filter(rating => rating.is_unbeaten(ratings))
 }
 
 // Returns the index of the best rule, or of the first of those that tie.
 pub fn first_best(ratings: [Rating]) -> Int {
   claim 0 <= result < ratings.size
-  claim every other in ratings { ratings[result].is_as_good_as(other) }
-  claim every earlier in ratings[..result] {
-    any other in ratings { not earlier.is_as_good_as(other) }
-  }
+  claim ratings[result].is_as_good_as_all(ratings)
+  claim every earlier in ratings[..result] { not earlier.is_as_good_as_all(ratings) }
 
-  ratings.find_where(rating => not ratings.any(other => other.beats(rating)))
-    else panic("no rule is best")
+  ratings.find_where(rating => rating.is_unbeaten(ratings)) else panic("no rule is best")
 }

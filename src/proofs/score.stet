@@ -123,18 +123,18 @@ proof fn ranking_is_transitive(a: Rating, b: Rating, c: Rating) {
 
 proof fn one_is_as_good_as_all(ratings: [Rating]) {
   require ratings.size > 0
-  claim any rating in ratings { ratings.all(other => rating.is_as_good_as(other)) }
+  claim any rating in ratings { rating.is_as_good_as_all(ratings) }
 
   (first, rest) = (ratings[0], ratings[1..])
   if rest.size == 0 { return }
   one_is_as_good_as_all(rest)
-  if rest.first_where(rating => rest.all(other => rating.is_as_good_as(other))) is some(leader) {
+  if rest.first_where(rating => rating.is_as_good_as_all(rest)) is some(leader) {
     if first.is_as_good_as(leader) {
       prove every other in rest { first.is_as_good_as(other) } by {
         ranking_is_transitive(first, leader, other)
       }
     } else {
-      prove ratings.all(other => leader.is_as_good_as(other))
+      prove leader.is_as_good_as_all(ratings)
     }
   }
 }
