@@ -1,5 +1,8 @@
 // Splits input that has `flight` lines into its flights, and builds each as if it were alone.
 
+part proofs/schedule
+
+import ./cabin { Seat }
 import ./flight { Flight }
 import ./manifest
 import ./statement { Mistake, Statement }
@@ -78,7 +81,9 @@ fn read_flight(
     fail Mistake { message: "{e.message} (flight {name})" }
   }
 
-  ScheduledFlight { name, times, flight: assembled }
+  scheduled = ScheduledFlight { name, times, flight: assembled }
+  proof only_passenger_lines_matter(scheduled, alone, lines)
+  scheduled
 }
 
 // The lines below each of a file's `flight` lines, as far as the next.
