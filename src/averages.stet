@@ -51,6 +51,8 @@ pub fn disturbances_between(groups: [List<Party>]) -> Int {
 
     // These steps keep the proof of the invariant quick.
     prove by_later == groups[index + 1..].sum(later => between(earlier, later, in_the_way))
+
+    // So this group's share is all that leaves the part that remains.
     prove fixed_disturbances(groups[index..]) == by_later + fixed_disturbances(groups[index + 1..])
     total += by_later
   }

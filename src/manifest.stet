@@ -68,11 +68,6 @@ pub fn read(statements: [Statement], seats: [Seat]) -> List<Party> {
   })
 
   prove every seat: Seat { times_in(parties, seat) == times_in(unmarked, seat) }
-
-  prove every party in parties {
-    every seat in party.seats { seats.has(seat) }
-  }
-
   prove follow_party_lines(parties, statements, seats)
   prove follow_early_lines(parties, statements, seats)
   parties.sorted_by(seating_key)

@@ -415,6 +415,8 @@ proof fn put_group_ahead(
 
   total_blockages(group, later)
   lines.count_lines(group, later)
+
+  // The same ratio is then written over all the lines.
   fraction.same_ratio(
     sum,
     group.size * behind + own,
