@@ -30,7 +30,9 @@ pub fn read(statements: [Statement], parties: [Party]) -> List<Rule> {
   }
 
   refuse_uncovered_seats(drafts, parties)
-  drafts.map(draft => draft.rule)
+  var rules = List<Rule>()
+  for draft in take drafts { rules.push(draft.rule) }
+  rules
 }
 
 fn start_rule(edit drafts: List<Draft>, heading: Statement) {
