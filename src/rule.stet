@@ -15,7 +15,7 @@ pub data Rule { name: Text, groups: List<List<Pattern>>, batch_size: BatchSize? 
 pub const early_group = 0
 
 // The number of groups before any is cut into batches: the early boarders', and the rule's own.
-pub fn Rule.group_count(self) -> Int { 1 + @groups.size }
+pub spec fn Rule.group_count(self) -> Int { 1 + @groups.size }
 
 // Returns the first group that names the seat, or a number past the last if none does.
 fn Rule.group_of_seat(self, seat: Seat) -> Int {
@@ -105,7 +105,8 @@ fn Rule.whole_groups(self, parties: [Party]) -> List<List<Party>> {
   claim result.size == @group_count()
   claim every number, group in result { group == @members(parties, number) }
 
-  var groups = List.filled(@group_count(), List<Party>())
+  // There is one for the early boarders, and one for each of the rule's own.
+  var groups = List.filled(1 + @groups.size, List<Party>())
   for party in parties { groups[@group_of(party)].push(party) }
 
   groups
