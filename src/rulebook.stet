@@ -1,6 +1,7 @@
 // Reads the `rule`, `group` and `batch` lines.
 
 import ./batch
+import ./cabin { Seat }
 import ./party { Party }
 import ./rule { Rule }
 import ./seat_words
@@ -29,9 +30,15 @@ pub fn read(statements: [Statement], parties: [Party]) -> List<Rule> {
     fail Mistake { message: "there is no rule to try: add a rule line, and its group lines" }
   }
 
-  refuse_uncovered_seats(drafts, parties)
+  passengers = parties.flat_map(party => party.seats)
   var rules = List<Rule>()
-  for draft in take drafts { rules.push(draft.rule) }
+  for draft in take drafts {
+    invariant every rule in rules { rule.covers_everyone(parties) }
+
+    refuse_uncovered_seats(draft, passengers)
+    rules.push(draft.rule)
+  }
+
   rules
 }
 
@@ -65,11 +72,8 @@ fn set_batch_size(edit drafts: List<Draft>, statement: Statement) {
   rule.batch_size = size
 }
 
-fn refuse_uncovered_seats(drafts: [Draft], parties: [Party]) {
-  passengers = parties.flat_map(party => party.seats)
-  for draft in drafts {
-    if passengers.first_where(seat => not draft.rule.covers(seat)) is some(seat) {
-      fail draft.heading.mistake("this rule has no group for {seat.name()}")
-    }
+fn refuse_uncovered_seats(draft: Draft, passengers: [Seat]) {
+  if passengers.first_where(seat => not draft.rule.covers(seat)) is some(seat) {
+    fail draft.heading.mistake("this rule has no group for {seat.name()}")
   }
 }
