@@ -1,10 +1,91 @@
 # Who Has to Stand Up
 
-`standup` compares airline boarding rules. Given a cabin, its passengers and some rules, it reports
-the exact odds of each number of seat disturbances, the expected aisle blockages and the best rule.
-Parties are taken to line up in random order within each group.
+`standup` is a command for airline analysts who have to choose how passengers are put into boarding
+groups. That choice decides how often someone who is already seated must get up to let a neighbor
+in. You describe a flight and some rules for grouping its passengers, and `standup` works out the
+exact odds of each number of those disturbances, and names the best rule.
 
-    stet build -o tmp/standup
+## A first flight
+
+The file examples/small.txt describes a cabin, its passengers and two rules:
+
+    # Two rows, with three seats on each side of the aisle.
+    rows 1-2 ABC|DEF
+    occupied all
+    empty 1E 2DEF
+    party 2AB           # a couple
+    early 1D            # needs help to board
+
+    rule Free for all
+      group all
+
+    rule Outside in
+      group window
+      group middle
+      group aisle
+
+Build the program with `stet build -o tmp/standup`. Then
+
+    tmp/standup examples/small.txt
+
+prints
+
+    8 passengers in 12 seats: 1 party, 6 traveling alone, 1 boarding early
+
+    Rule: Free for all
+    Disturbances   Chance  This or fewer
+               1   8.333%         8.333%  ########
+               2  25.000%        33.333%  #######################
+               3  33.333%        66.667%  ##############################
+               4  25.000%        91.667%  #######################
+               5   8.333%       100.000%  ########
+
+    Rule: Outside in
+    Disturbances    Chance  This or fewer
+               1  100.000%       100.000%  ##############################
+
+    Rule          Expected disturbances  Expected blockages  Group sizes
+    Free for all                  3.000               4.667  7
+    Outside in                    1.000               4.500  4 1 2
+
+    Best rule: Outside in
+
+Passengers are taken to line up in random order within each group, so each rule gets a table of
+odds. Each row is a number of disturbances that can happen. `Chance` is how likely exactly that
+number is, and the bar draws it. `This or fewer` adds up the chances so far. So under Free for all,
+one boarding in four has exactly 2 disturbances, and one in three has 2 or fewer. Under Outside in
+there is always exactly 1, because the early boarder in 1D has to get up for 1F.
+
+The last table compares the rules. An expected value is the average over every order in which the
+passengers could line up. `Group sizes` counts the passengers in each of the rule's groups, and
+leaves out the early boarders.
+
+## What the words mean
+
+- A **party** is people who travel together, or one person who travels alone. It boards as a unit,
+  in the earliest group of any member, and doesn't get in its own way. If a member needs early
+  boarding, the whole party boards before the first group.
+- A **disturbance** is one seated passenger getting up for one arriving party. Someone who lets a
+  couple in counts once, and someone who gets up for two strangers in turn counts twice.
+- A **blockage** is a party standing at its row while the next party in line needs to reach or pass
+  that row by the same aisle. There is one door, at the front.
+- Between two aisles, members of a party who sit side by side in a row are a **run**, and go in by
+  one aisle: the one with fewer seats between it and the run, empty or not, or the left one if both
+  have as many. A passenger with no companion beside them is a run of one.
+- The **best rule** has the fewest expected disturbances, and then the fewest expected blockages.
+
+## Options
+
+| Option | What it does |
+|-|-|
+| `--summary` | Compares the rules, and leaves out the tables of odds. |
+| `--groups` | Draws the cabin with each passenger's group. |
+| `--exact` | Prints fractions in place of rounded numbers. |
+| `--flight NAME` | Reports on just one flight of a [schedule](#a-schedule). |
+| `--effort N` | Allows N times the usual time and memory for [scattered parties](#how-it-counts). |
+
+A flight and its rules can be in separate files. For a full-sized flight under four rules,
+
     tmp/standup --summary examples/flight.txt examples/rules.txt
 
 prints
@@ -19,19 +100,8 @@ prints
 
     Best rule: Outside in
 
-Without `--summary`, each rule also gets a table of its odds. `--exact` prints fractions in place of
-rounded numbers, and `--groups` draws the cabin with each passenger's group.
-
-- A **disturbance** is one seated passenger getting up for one arriving party. Someone who lets a
-  couple in counts once, and someone who gets up for two strangers in turn counts twice.
-- A **blockage** is a party standing at its row while the next party in line needs to reach or pass
-  that row by the same aisle. There is one door, at the front.
-- A party boards as a unit, in the earliest group of any member, and doesn't get in its own way. If
-  a member needs early boarding, the whole party boards before the first group.
-- Between two aisles, members of a party who sit side by side in a row are a **run**, and go in by
-  one aisle: the one with fewer seats between it and the run, empty or not, or the left one if both
-  have as many. A passenger with no companion beside them is a run of one.
-- The **best rule** has the fewest expected disturbances, and then the fewest expected blockages.
+The exit code is 1 for a mistake in the input, 2 for a bad option or a failed read or write, and 3
+if some odds weren't counted.
 
 ## Input
 
@@ -75,12 +145,9 @@ a range's first row and its last must each hold a seat that the word names.
 A `group` word may name no seat, so that one file of rules suits many cabins. A slip such as
 `group REST`, which calls the E seats, is therefore accepted. `--groups` shows it.
 
-The exit code is 1 for a mistake in the input, 2 for a bad option or a failed read or write, and 3
-if some odds weren't counted.
-
 ## Batches
 
-On the example flight, Outside in calls 65 people at once. examples/batches.txt calls them 25 at a
+On that full-sized flight, Outside in calls 65 people at once. examples/batches.txt calls them 25 at a
 time:
 
     rule Outside in by 25
@@ -89,7 +156,7 @@ time:
       group middle
       group aisle
 
-and
+Then
 
     tmp/standup --summary examples/flight.txt examples/batches.txt
 
