@@ -287,62 +287,37 @@ any aircraft's: seconds for 6,000 seats, and minutes for 24,000. `--summary` ski
 
 ## What's proved, and what's tested
 
-Proved, for every input that is accepted, in any run that doesn't panic:
-- **Parties.** Each passenger is in exactly one party. A `party` line makes a party of just the
-  seats that it names, and everyone else travels alone. Under every rule, all of a party gets one
-  group number, the earliest of its members', with or without batches.
-- **Early boarding.** A party boards before all of a rule's own groups if, and only if, an `early`
-  line names one of its members.
-- **Batches.** Each party gets the batch and the number described above. Everyone in one of a rule's
-  groups is called before everyone in the next. A group of N passengers or fewer stays as it is, and
-  so do all the groups of a rule with no batch size.
-- **Which aisle.** Each run uses the aisle described above, for disturbances and blockages alike. So
-  companions side by side in a block never split up, and anyone else takes their nearest aisle.
-- **Who gets up.** Exactly those who sit between an arriving passenger's seat and that aisle, once
-  for each arriving party. So nobody gets up for a passenger in another row, or across an aisle.
-- **Expected disturbances and blockages** are the exact means over every order in which the parties
-  could line up. src/lines.stet defines those orders.
-- **Windows, middles, aisles.** If all travel alone and none boards early, the rule whose groups are
-  `window`, `middle` and `aisle` has 0 expected disturbances, with or without batches. Its odds give
-  a 100% chance of 0, and are never left out.
-- **The best rule.** One is always picked. Those picked are exactly the rules with the fewest
-  expected disturbances and, among those, the fewest expected blockages.
-- **Two steps of the odds.** The odds of two independent sets of parties are combined correctly, and
-  counts of orders are turned into chances correctly. The odds as a whole are only tested.
-- **Nothing carries over.** A schedule has a flight for each `flight` line. Who is aboard, who
-  travels together and who boards early follow from that flight's own lines alone, and the promises
-  above hold on it.
-- **A schedule's expected values** are the exact means of all its flights' own, weighted by their
-  departures, in whatever order they're added up. Its best rule is picked from them as above. The
-  worst flight and `Could save` are worked out as described.
-- **A schedule's odds** weight each flight's odds exactly by its departures, and are never given
-  with a flight left out. Each flight's own odds are still only tested.
-- **The report** is written from the groups and values above, and its last line from the best of all
-  the rules. For one flight, each table of odds is counted from its own rule's groups. `--flight`
-  never picks a flight of another name.
+The groups, the expected values and the choice of the best rule are proved. The tables of odds are
+only tested, and so are the reading of the input and the printing of the report.
 
-Checked at run time, with a panic if one is false:
-- Any odds that are counted for a flight have the proved mean, and the counts for n linked parties
-  add up to n! orders.
-- Reducing a fraction, or writing it over a common denominator, leaves no remainder. The proofs rely
-  on this check, since the library's greatest common divisor isn't proved.
+**These are proved** for every input that is accepted, in any run that doesn't panic:
+- Each passenger is in exactly one party, as the `party` lines say, and a party is never split. It
+  gets the group and the batch described above, and batches keep their groups in order.
+- A party boards before a rule's first group if, and only if, an `early` line names a member.
+- Each run uses the aisle described above, and just the seated strangers between that aisle and its
+  seats get up. So nobody gets up for a passenger in another row, or across an aisle.
+- The expected disturbances and blockages are the exact averages over every order in which the
+  parties could line up.
+- If everyone travels alone and nobody boards early, boarding windows, then middles, then aisles
+  disturbs nobody, with or without batches. Its odds say so, and are never left out.
+- Some rule is always picked as best, and those picked are exactly the ones described above.
+- In a schedule, a flight's passengers come from its own lines alone, and all of this holds on it.
+  The schedule's expected values and odds are its flights' own, weighted by their departures, with
+  none left out. The worst flight and `Could save` are worked out as described.
 
-Only tested:
-- **The odds:** finding the linked parties, counting their orders, and that separate sets are
-  independent. The odds are compared with a model that tries every boarding order of 600 small
-  flights, half of which mix layouts, of 900 with batches, and of every seating of two parties in a
-  center block. The counting is compared with other methods on larger sets of parties, and the odds
-  of full-sized flights with a variance that is worked out separately.
-- **Reading the input:** that every file and line is used, which seats a word such as `10-19AF`
-  names, building the cabin from its `rows` lines and each rule from its `group` and `batch` lines,
-  and which inputs are accepted or refused. In a schedule, also each flight's name, `times` and
-  cabin, that pasting one file below another changes no cabin or is refused, and that every flight
-  gets all of the rules in the same order.
-- **The order of the lines:** those 600 flights are read just the same with the lines about their
-  cabins and passengers shuffled, and the seats on their `party` lines too.
-- **Writing the report:** its text and rounding, which parts the options show, and that each seat
-  map and number is printed by its own rule and flight. For those 1,500 flights, the printed
-  layouts, groups, group sizes, odds and expected values are read back and compared with the
-  model's. So are the tables of 200 small schedules, 50 of them with batches, each with its flights
-  in two orders.
-- The estimate behind `--effort`, and the figures for how often the odds are left out.
+**These are checked on every run,** and the program panics if one is false:
+- A flight's odds have the proved average, and the counts for n linked parties add up to n! orders.
+- Reducing a fraction, or changing its denominator, leaves no remainder. The proofs rely on that.
+
+**These are only tested:**
+- A flight's odds are compared with a slow model that tries every boarding order of 1,500 small
+  flights. Larger flights are checked by other ways of counting, and by their variance.
+- The printed report is read back and compared with the model's answers, for those flights and for
+  200 small schedules.
+- Reading the input is tested by examples and by generated lines. That covers which seats a word
+  names, how the cabin, the rules and each flight's name and `times` are read, and what is refused.
+  It also covers shuffled lines, and files that are pasted together.
+- The figures above for how often the odds are left out are tested. The estimate of time and memory
+  behind them is rough, and tests only check which cases it allows.
+
+To run the proofs and the tests, use `stet prove --thorough` and `stet test --thorough --scripts`.
