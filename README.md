@@ -62,9 +62,9 @@ leaves out the early boarders.
 
 ## What the words mean
 
-- A **party** is people who travel together, or one person who travels alone. It boards as a unit,
-  in the earliest group of any member, and doesn't get in its own way. If a member needs early
-  boarding, the whole party boards before the first group.
+- A **party** is people who travel together. It boards as a unit, in the earliest group of any
+  member, and doesn't get in its own way. If a member needs early boarding, the whole party boards
+  before the first group. Someone who travels alone boards as a party of one.
 - A **disturbance** is one seated passenger getting up for one arriving party. Someone who lets a
   couple in counts once, and someone who gets up for two strangers in turn counts twice.
 - A **blockage** is a party standing at its row while the next party in line needs to reach or pass
@@ -305,8 +305,9 @@ only tested, and so are the reading of the input and the printing of the report.
   The schedule's expected values and odds are its flights' own, weighted by their departures, with
   none left out. The worst flight and `Could save` are worked out as described.
 
-**These are checked on every run,** and the program panics if one is false:
-- A flight's odds have the proved average, and the counts for n linked parties add up to n! orders.
+**These are checked as the program runs,** and it panics if one is false:
+- Any odds that are counted for a flight have the proved average, and the counts for n linked
+  parties add up to n! orders.
 - Reducing a fraction, or changing its denominator, leaves no remainder. The proofs rely on that.
 
 **These are only tested:**
