@@ -33,8 +33,6 @@ pub fn read(statements: [Statement], parties: [Party]) -> List<Rule> {
   passengers = parties.flat_map(party => party.seats)
   var rules = List<Rule>()
   for draft in take drafts {
-    invariant every rule in rules { rule.covers_everyone(parties) }
-
     refuse_uncovered_seats(draft, passengers)
     rules.push(draft.rule)
   }

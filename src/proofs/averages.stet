@@ -409,8 +409,10 @@ proof fn put_group_ahead(
   (own, whole) = (group_blockages(group, later), group.size * count)
   caused_over_all_lines(group, later, caused)
 
-  // Both fractions are brought to one denominator, where their numerators add up.
+  // Both fractions are brought to one denominator.
   fraction.same_ratio(mean, behind, count, group.size * behind, whole)
+
+  // There, their numerators add up.
   fraction.parts_add_up(sum, mean, caused, group.size * behind, own, whole)
 
   total_blockages(group, later)
